@@ -1,7 +1,7 @@
 # Notes
 
 ## Open questions
-- **Who may join?** SPEC.md has no accounts, so anyone who can reach the port may read and edit, under any name. The server listens on this machine alone unless it's told otherwise.
+- **Who may join?** SPEC.md has no accounts, so anyone who can reach the port may read and edit, under any name. So listen only on this machine or a trusted network.
 - **Is there more than one diagram?** SPEC.md speaks of one, so a server has one. For another, run a second server with its own data folder.
 - **Does a service do one thing at a time?** It's taken to, so two events on the same line never race. Draw a service's concurrent workers as separate services.
 - **Do messages between two services arrive in the order they were sent?** That isn't assumed, so arrows may cross.

@@ -1,0 +1,12 @@
+// The words that engineers choose. Each is checked once, where it's read.
+
+pub const max_name_size = 32
+
+// The name of an engineer, a service or some data. It's in lower case, so that a race can't hide
+// behind two spellings of one name.
+pub type Name = Text where is_name(it)
+
+fn is_name(text: Str) -> Bool {
+  1 <= text.size <= max_name_size
+    and text.bytes.all(byte => byte is 'a'..='z' | '0'..='9' | '-' | '_' | '.')
+}

@@ -1,0 +1,47 @@
+// Parses a line into a request.
+import ./diagram { Edit }
+import ./names { Name }
+import ./refusal { Refusal }
+
+pub type Request = change(Edit) | ask(Query) | quit
+pub type Query = layout | help
+
+pub table Command | usage: Str                      | purpose: Str {
+  service         | "service NAME [before SERVICE]" | "add a service's line"
+  drop            | "drop SERVICE"                  | "remove a service that has no events"
+  layout          | "layout"                        | "list the diagram, for a program to read"
+  help            | "help"                          | "list the commands"
+  quit            | "quit"                          | "close the connection"
+}
+
+// What one engineer types is shown on the others' terminals, so it may have no control characters.
+pub fn to_text(line: [u8]) -> Text fails Refusal {
+  text = line.utf8() else fail Refusal.not_text
+  if text.char_list().any(char => char.is_unsafe_to_print()) { fail Refusal.not_text }
+  text.trim()
+}
+
+// Parses a connection's first line, and returns the engineer's name.
+pub fn parse_join(line: Str) -> Name fails Refusal {
+  match line.words().list()[..] {
+    ["join", name] => parse_name(name)
+    else => fail Refusal.not_joined
+  }
+}
+
+pub fn parse(line: Str) -> Request fails Refusal {
+  words = line.words().list()
+  match words[..] {
+    ["service", name] => :change(:add_service(parse_name(name), none))
+    ["service", name, "before", neighbor] =>
+      :change(:add_service(parse_name(name), parse_name(neighbor)))
+    ["drop", name] => :change(:drop_service(parse_name(name)))
+    ["layout"] => :ask(:layout)
+    ["help"] => :ask(:help)
+    ["quit"] => :quit
+    [word, ..] if Command.from_name(word) is some(command) => fail Refusal.usage(command.usage)
+    else => fail Refusal.unknown_command
+  }
+}
+
+fn parse_name(word: Str) -> Name { Name.of(word.lower_ascii()) else fail Refusal.bad_name }

@@ -1,0 +1,23 @@
+// Answers the requests that change nothing.
+import unicode
+import ./protocol { Command, Query }
+import ./state { State }
+
+pub fn answer(state: State, query: Query) -> Text {
+  match query {
+    :layout => layout(state)
+    :help => help()
+  }
+}
+
+fn layout(state: State) -> Text {
+  var text = "layout {state.version}\n"
+  for service in state.diagram.services { text.add("service {service}\n") }
+  text + "end\n"
+}
+
+fn help() -> Text {
+  var rows = List<List<Text>>()
+  for command in Command.all { rows.push([command.usage, command.purpose]) }
+  "help\n{unicode.format_table(rows, [])}end\n"
+}

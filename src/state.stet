@@ -1,0 +1,28 @@
+// What the server saves.
+import server/saved_state
+import server/store
+import ./diagram { Diagram, Edit }
+import ./refusal { Refusal }
+
+// The diagram is saved whole, since its rules are about the whole of it. Its quotas keep it small.
+pub type State {
+  pub readonly diagram: Diagram = Diagram.new(),
+  pub readonly version: Int = 0,  // how many edits have been accepted
+}
+
+pub State is store.Tables
+
+pub const database = saved_state.Database<State>.new()
+
+pub fn State.new() -> State { State {} }
+
+pub State is saved_state.Stored {
+  fn rules(_before: State, _after: State, edit _tx: saved_state.Tx) {}
+}
+
+// Makes an edit, and returns the reply to it.
+pub fn State.apply(edit self, change: Edit) -> Text fails Refusal {
+  @diagram.apply(change)
+  @version += 1
+  "ok\n"
+}
