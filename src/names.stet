@@ -1,10 +1,14 @@
 // The words that engineers choose. Each is checked once, where it's read.
 
 pub const max_name_size = 32
+pub const max_label_size = 120
 
 // The name of an engineer, a service or some data. It's in lower case, so that a race can't hide
 // behind two spellings of one name.
 pub type Name = Text where is_name(it)
+
+// What an event is called in the diagram. It has no effect on the order or the races.
+pub type Label = Text where it.size <= max_label_size
 
 fn is_name(text: Str) -> Bool {
   1 <= text.size <= max_name_size

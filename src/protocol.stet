@@ -1,6 +1,7 @@
 // Parses a line into a request.
-import ./diagram { Edit }
-import ./names { Name }
+import ./diagram { Edit, Place }
+import ./event { EventId }
+import ./names { Label, Name }
 import ./refusal { Refusal }
 
 pub type Request = change(Edit) | ask(Query) | quit
@@ -9,6 +10,10 @@ pub type Query = layout | help
 pub table Command | usage: Str                      | purpose: Str {
   service         | "service NAME [before SERVICE]" | "add a service's line"
   drop            | "drop SERVICE"                  | "remove a service that has no events"
+  step            | "step PLACE [LABEL]"            | "add a step at SERVICE (its bottom), before:ID or after:ID"
+  move            | "move ID PLACE"                 | "move an event"
+  label           | "label ID [LABEL]"              | "change what an event is called"
+  remove          | "remove ID"                     | "remove an event"
   layout          | "layout"                        | "list the diagram, for a program to read"
   help            | "help"                          | "list the commands"
   quit            | "quit"                          | "close the connection"
@@ -36,6 +41,10 @@ pub fn parse(line: Str) -> Request fails Refusal {
     ["service", name, "before", neighbor] =>
       :change(:add_service(parse_name(name), parse_name(neighbor)))
     ["drop", name] => :change(:drop_service(parse_name(name)))
+    ["step", place, ..] => :change(:add_step(parse_place(place), parse_label(words[2..])))
+    ["move", id, place] => :change(:move(parse_id(id), parse_place(place)))
+    ["label", id, ..] => :change(:relabel(parse_id(id), parse_label(words[2..])))
+    ["remove", id] => :change(:remove(parse_id(id)))
     ["layout"] => :ask(:layout)
     ["help"] => :ask(:help)
     ["quit"] => :quit
@@ -45,3 +54,16 @@ pub fn parse(line: Str) -> Request fails Refusal {
 }
 
 fn parse_name(word: Str) -> Name { Name.of(word.lower_ascii()) else fail Refusal.bad_name }
+
+fn parse_label(words: [Str]) -> Label { Label.of(words.join(" ")) else fail Refusal.bad_label }
+
+fn parse_id(word: Str) -> EventId { EventId(word.parse_digits(10) else fail Refusal.bad_id) }
+
+fn parse_place(word: Str) -> Place {
+  match word.split(':').list()[..] {
+    [service] => :bottom_of(parse_name(service))
+    ["before", id] => :before(parse_id(id))
+    ["after", id] => :after(parse_id(id))
+    else => fail Refusal.bad_place
+  }
+}

@@ -13,6 +13,11 @@ pub fn answer(state: State, query: Query) -> Text {
 fn layout(state: State) -> Text {
   var text = "layout {state.version}\n"
   for service in state.diagram.services { text.add("service {service}\n") }
+  for row, event in state.diagram.events {
+    text.add("event {event.id} {row + 1} {event.service} step {event.label}".trim_end())
+    text.add("\n")
+  }
+
   text + "end\n"
 }
 

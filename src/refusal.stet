@@ -1,4 +1,5 @@
 // Why a request was refused. A refused request changes nothing.
+import ./event { EventId }
 import ./names { Name }
 
 pub type Refusal =
@@ -7,8 +8,14 @@ pub type Refusal =
   | unknown_command
   | usage(Text)
   | bad_name
+  | bad_label
+  | bad_id
+  | bad_place
   | no_such_service(Name)
+  | no_such_event(EventId)
   | service_exists(Name)
+  | service_busy(Name)
+  | next_to_itself
   | too_many(limit: Int, things: Text)
 
 // The client gets "error" and then this. Its first word is a code for programs to match.
@@ -19,8 +26,14 @@ pub fn Refusal.message(self) -> Text {
     :unknown_command => "syntax there's no such command, so try: help"
     :usage(usage) => "syntax write: {usage}"
     :bad_name => "syntax a name is 1 to {names.max_name_size} of a-z 0-9 - _ ."
+    :bad_label => "syntax a label is at most {names.max_label_size} bytes"
+    :bad_id => "syntax an event's ID is a number"
+    :bad_place => "syntax a place is SERVICE, before:ID or after:ID"
     :no_such_service(name) => "missing there's no service {name}"
+    :no_such_event(id) => "missing there's no event {id}"
     :service_exists(name) => "exists there's already a service {name}"
+    :service_busy(name) => "busy {name} still has events"
+    :next_to_itself => "itself an event can't move next to itself"
     :too_many(limit, things) => "quota a diagram has at most {limit} {things}"
   }
 }

@@ -22,7 +22,7 @@ pub State is saved_state.Stored {
 
 // Makes an edit, and returns the reply to it.
 pub fn State.apply(edit self, change: Edit) -> Text fails Refusal {
-  @diagram.apply(change)
+  new_ids = @diagram.apply(change)
   @version += 1
-  "ok\n"
+  "ok{new_ids.map(id => " {id}").join("")}\n"
 }
