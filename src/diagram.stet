@@ -1,8 +1,9 @@
 // The diagram, and the edits that it accepts. Only this module can change one.
 import server/store
-import ./event { Event, EventId }
+import ./event { are_one_arrow, Event, EventId }
 import ./names { Label, Name }
 import ./refusal { Refusal }
+import ./rows
 
 pub const max_services = 32
 pub const max_events = 1_000
@@ -26,6 +27,7 @@ pub type Edit =
   | add_service(name: Name, left_of: Name?)
   | drop_service(Name)
   | add_step(place: Place, label: Label)
+  | add_arrow(from: Place, to: Place, label: Label)
   | move(id: EventId, place: Place)
   | relabel(id: EventId, label: Label)
   | remove(EventId)
@@ -36,6 +38,7 @@ pub fn Diagram.apply(edit self, change: Edit) -> List<EventId> fails Refusal {
     :add_service(name, left_of) => @add_service(name, left_of)
     :drop_service(name) => @drop_service(name)
     :add_step(place, label) => return [@add_step(place, label)]
+    :add_arrow(from, to, label) => return @add_arrow(from, to, label)
     :move(id, place) => @move(id, place)
     :relabel(id, label) => @relabel(id, label)
     :remove(id) => @remove(id)
@@ -96,9 +99,31 @@ fn Diagram.add_step(edit self, place: Place, label: Label) -> EventId {
   gap = @gap_at(place)
   @check_room_for(1)
   id = EventId(@next_id)
-  @events.insert(gap.row, Event { id, service: gap.service, label })
+  @events.insert(gap.row, Event { id, service: gap.service, kind: :step, label })
   @next_id += 1
   id
+}
+
+// Returns the IDs of the send and the receive.
+fn Diagram.add_arrow(edit self, from: Place, to: Place, label: Label) -> List<EventId> {
+  start = @gap_at(from)
+  end = @gap_at(to)
+  @check_room_for(2)
+  send = Event { id: EventId(@next_id), service: start.service, kind: :send, label }
+  receive = Event { id: send.receive_id(), service: end.service, kind: :receive }
+
+  // The receive goes above the send only to stay above an event on its own line. So if both ends
+  // name the same gap, the send is first.
+  goes_above =
+    end.row < start.row and @events[end.row..start.row].any(event => event.service == end.service)
+  receive_row = if goes_above { end.row } else { max(end.row, start.row) + 1 }
+
+  var draft = copy @events
+  draft.insert(start.row, send)
+  draft.insert(receive_row, receive)
+  @events = @with_rows_assigned(draft, receive_row)
+  @next_id += 2
+  [send.id, receive.id]
 }
 
 fn Diagram.move(edit self, id: EventId, place: Place) {
@@ -106,8 +131,22 @@ fn Diagram.move(edit self, id: EventId, place: Place) {
   if place == :before(id) or place == :after(id) { fail Refusal.next_to_itself }
   gap = @gap_at(place)
   to = if gap.row > from { gap.row - 1 } else { gap.row }
-  moved = Event { ..@events.remove(from), service: gap.service }
-  @events.insert(to, moved)
+
+  var draft = copy @events
+  moved = Event { ..draft.remove(from), service: gap.service }
+  draft.insert(to, moved)
+  @events = @with_rows_assigned(draft, to)
+}
+
+fn Diagram.with_rows_assigned(self, draft: [Event], edited: Size) -> List<Event> {
+  rows.assign(draft, edited) catch cycle {
+    fail Refusal.cycle(cycle.rows.map(row => @name_in_refusal(draft[row])))
+  }
+}
+
+// The events of a refused arrow never get their IDs.
+fn Diagram.name_in_refusal(self, event: Event) -> Text {
+  if Int(event.id) < @next_id { "{event.id}@{event.service}" } else { "new@{event.service}" }
 }
 
 fn Diagram.relabel(edit self, id: EventId, label: Label) {
@@ -115,4 +154,9 @@ fn Diagram.relabel(edit self, id: EventId, label: Label) {
   @events[row].label = label
 }
 
-fn Diagram.remove(edit self, id: EventId) { _ = @events.remove(@row_of(id)) }
+fn Diagram.remove(edit self, id: EventId) {
+  removed = @events.remove(@row_of(id))
+  if @events.find_where(other => are_one_arrow(removed, other)) is some(other_end) {
+    _ = @events.remove(other_end)
+  }
+}

@@ -79,3 +79,72 @@ test "services and events have quotas" {
   for i in 1..=1_000 { expect run(edit state, "step web") == "ok {i}" }
   expect run(edit state, "step web") == "error quota a diagram has at most 1000 events"
 }
+
+// ## Arrows
+
+test "an arrow adds a send and a receive" {
+  var state = drawn("service web; service cart")
+  expect run(edit state, "arrow web cart add item") == "ok 1 2"
+  expect run(edit state, "layout") == """
+    layout 3
+    service web
+    service cart
+    event 1 1 web send add item
+    event 2 2 cart receive
+    arrow 1 2
+    end
+    """
+}
+
+test "an arrow to a higher row lowers its receive, and only what has to follow that" {
+  var state = drawn("service a; service b; service c; step b; step c; step a; step c; step b")
+  expect run(edit state, "arrow after:3 before:1") == "ok 6 7"
+  expect rows(state) == "2@c 3@a 6@a 7@b 1@b 4@c 5@b"
+}
+
+test "moving either end of an arrow keeps it pointing down" {
+  var state = drawn("service a; service b; step b; arrow a b; step a")
+  expect run(edit state, "move 3 before:1") == "ok"
+  expect rows(state) == "2@a 3@b 1@b 4@a"
+  expect run(edit state, "move 2 after:4") == "ok"
+  expect rows(state) == "4@a 2@a 3@b 1@b"
+}
+
+test "arrows may cross" {
+  var state = drawn("service a; service b; arrow a b")
+  expect run(edit state, "arrow after:1 before:2") == "ok 3 4"
+  expect run(edit state, "arrow before:4 after:3") == "ok 5 6"
+  expect rows(state) == "1@a 3@a 5@b 6@a 4@b 2@b"
+}
+
+test "an edit that would make an event come before itself is refused, with the chain" {
+  var state = drawn("service a; service b; service c; arrow a b; arrow b c; arrow c a")
+  before = run(edit state, "layout")
+  refused = "error cycle an event would come before itself:"
+  expect run(edit state, "arrow after:2 before:1")
+    == "{refused} new@a -> 1@a -> 2@b -> new@b -> new@a"
+  expect run(edit state, "move 6 before:1")
+    == "{refused} 6@a -> 1@a -> 2@b -> 3@b -> 4@c -> 5@c -> 6@a"
+  expect run(edit state, "move 1 after:2") == "{refused} 2@b -> 1@b -> 2@b"
+  expect run(edit state, "layout") == before
+  expect run(edit state, "step a") == "ok 7"
+}
+
+test "a service can send to itself, if both ends name the same gap in any way" {
+  var state = drawn("service a; service b; step a; step b; step a")
+  (from, to) = (each("after:1", "before:3"), each("after:1", "before:3"))
+  expect run(edit state, "arrow {from} {to}") == "ok 4 5"
+  expect rows(state).replace("2@b ", "") == "1@a 4@a 5@a 3@a"
+}
+
+test "removing either end removes the whole arrow" {
+  var state = drawn("service a; service b; arrow a b; arrow b a; arrow a b")
+  expect run(edit state, "remove {each(3, 4)}") == "ok"
+  expect rows(state) == "1@a 2@b 5@a 6@b"
+}
+
+test "an arrow needs room for both ends" {
+  var state = drawn("service a")
+  for _ in 0..999 { _ = run(edit state, "step a") }
+  expect run(edit state, "arrow a a") == "error quota a diagram has at most 1000 events"
+}

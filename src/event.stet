@@ -5,4 +5,15 @@ import ./names { Label, Name }
 // that its author was looking at.
 pub type EventId = distinct Int
 
-pub data Event { id: EventId, service: Name, label: Label = "" }
+// An arrow is a send and a receive, and the receive has the ID after the send's.
+pub type Kind = step | send | receive
+
+pub data Event { id: EventId, service: Name, kind: Kind, label: Label = "" }
+
+pub fn Event.receive_id(self) -> EventId { EventId(Int(@id) + 1) }
+
+pub fn is_arrow(from: Event, to: Event) -> Bool {
+  from.kind is :send and to.kind is :receive and to.id == from.receive_id()
+}
+
+pub fn are_one_arrow(a: Event, b: Event) -> Bool { is_arrow(a, b) or is_arrow(b, a) }

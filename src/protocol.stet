@@ -11,9 +11,10 @@ pub table Command | usage: Str                      | purpose: Str {
   service         | "service NAME [before SERVICE]" | "add a service's line"
   drop            | "drop SERVICE"                  | "remove a service that has no events"
   step            | "step PLACE [LABEL]"            | "add a step at SERVICE (its bottom), before:ID or after:ID"
+  arrow           | "arrow PLACE PLACE [LABEL]"     | "add a message from one place to another"
   move            | "move ID PLACE"                 | "move an event"
   label           | "label ID [LABEL]"              | "change what an event is called"
-  remove          | "remove ID"                     | "remove an event"
+  remove          | "remove ID"                     | "remove a step, or both ends of an arrow"
   layout          | "layout"                        | "list the diagram, for a program to read"
   help            | "help"                          | "list the commands"
   quit            | "quit"                          | "close the connection"
@@ -42,6 +43,8 @@ pub fn parse(line: Str) -> Request fails Refusal {
       :change(:add_service(parse_name(name), parse_name(neighbor)))
     ["drop", name] => :change(:drop_service(parse_name(name)))
     ["step", place, ..] => :change(:add_step(parse_place(place), parse_label(words[2..])))
+    ["arrow", from, to, ..] =>
+      :change(:add_arrow(parse_place(from), parse_place(to), parse_label(words[3..])))
     ["move", id, place] => :change(:move(parse_id(id), parse_place(place)))
     ["label", id, ..] => :change(:relabel(parse_id(id), parse_label(words[2..])))
     ["remove", id] => :change(:remove(parse_id(id)))

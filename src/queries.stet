@@ -14,8 +14,14 @@ fn layout(state: State) -> Text {
   var text = "layout {state.version}\n"
   for service in state.diagram.services { text.add("service {service}\n") }
   for row, event in state.diagram.events {
-    text.add("event {event.id} {row + 1} {event.service} step {event.label}".trim_end())
+    text.add(
+      "event {event.id} {row + 1} {event.service} {event.kind.name} {event.label}".trim_end()
+    )
     text.add("\n")
+  }
+
+  for event in state.diagram.events {
+    if event.kind is :send { text.add("arrow {event.id} {event.receive_id()}\n") }
   }
 
   text + "end\n"

@@ -16,6 +16,7 @@ pub type Refusal =
   | service_exists(Name)
   | service_busy(Name)
   | next_to_itself
+  | cycle(chain: List<Text>)
   | too_many(limit: Int, things: Text)
 
 // The client gets "error" and then this. Its first word is a code for programs to match.
@@ -34,6 +35,7 @@ pub fn Refusal.message(self) -> Text {
     :service_exists(name) => "exists there's already a service {name}"
     :service_busy(name) => "busy {name} still has events"
     :next_to_itself => "itself an event can't move next to itself"
+    :cycle(chain) => "cycle an event would come before itself: {chain.join(" -> ")}"
     :too_many(limit, things) => "quota a diagram has at most {limit} {things}"
   }
 }
