@@ -128,7 +128,7 @@ fn Diagram.add_arrow(edit self, from: Place, to: Place, label: Label) -> List<Ev
 
 fn Diagram.move(edit self, id: EventId, place: Place) {
   from = @row_of(id)
-  if place == :before(id) or place == :after(id) { fail Refusal.next_to_itself }
+  if place == :before(id) or place == :after(id) { fail Refusal.same_event }
   gap = @gap_at(place)
   to = if gap.row > from { gap.row - 1 } else { gap.row }
 
@@ -146,7 +146,7 @@ fn Diagram.with_rows_assigned(self, draft: [Event], edited: Size) -> List<Event>
 
 // The events of a refused arrow never get their IDs.
 fn Diagram.name_in_refusal(self, event: Event) -> Text {
-  if Int(event.id) < @next_id { "{event.id}@{event.service}" } else { "new@{event.service}" }
+  if Int(event.id) < @next_id { event.tag() } else { "new@{event.service}" }
 }
 
 fn Diagram.relabel(edit self, id: EventId, label: Label) {

@@ -32,7 +32,7 @@ test "a refused move leaves the event where it was" {
   var state = drawn("service web; step web; step web")
   expect run(edit state, "move 1 after:9") == "error missing there's no event 9"
   expect run(edit state, "move 1 cart") == "error missing there's no service cart"
-  expect run(edit state, "move 1 after:1") == "error itself an event can't move next to itself"
+  expect run(edit state, "move 1 after:1") == "error itself name two different events"
   expect rows(state) == "1@web 2@web" and state.version == 3
 }
 

@@ -10,6 +10,9 @@ pub type Kind = step | send | receive
 
 pub data Event { id: EventId, service: Name, kind: Kind, label: Label = "" }
 
+// How a chain shows it.
+pub fn Event.tag(self) -> Text { "{@id}@{@service}" }
+
 pub fn Event.receive_id(self) -> EventId { EventId(Int(@id) + 1) }
 
 pub fn is_arrow(from: Event, to: Event) -> Bool {

@@ -26,6 +26,4 @@ pub fn drawn(edits: Str) -> State {
 }
 
 // The events from the top row down, as in "1@web 2@cart".
-pub fn rows(state: State) -> Text {
-  state.diagram.events.map(event => "{event.id}@{event.service}").join(" ")
-}
+pub fn rows(state: State) -> Text { state.diagram.events.map(event => event.tag()).join(" ") }

@@ -35,7 +35,15 @@ pub fn Followers.has(self, row: Size) -> Bool { @reached_from[row] is not none }
 // Returns the rows on a chain from the start to this follower, including both. It never comes back
 // to a service that it has left.
 pub fn Followers.chain_to(self, row: Size) -> List<Size> {
-  var chain: List<Size> = [row]
-  while @reached_from[chain[0]] is some(previous) { chain.insert(0, previous) }
-  chain
+  var rows: List<Size> = [row]
+  while @reached_from[rows[0]] is some(previous) { rows.insert(0, previous) }
+  rows
+}
+
+// Returns the rows on a chain from one event to another, if the first must come before the second.
+pub fn chain(events: [Event], from: Size, to: Size) -> List<Size>? {
+  require from < events.size and to < events.size
+
+  reached = followers(events, from)
+  if reached.has(to) { reached.chain_to(to) } else { none }
 }

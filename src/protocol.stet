@@ -5,7 +5,7 @@ import ./names { Label, Name }
 import ./refusal { Refusal }
 
 pub type Request = change(Edit) | ask(Query) | quit
-pub type Query = layout | help
+pub type Query = why(EventId, EventId) | layout | help
 
 pub table Command | usage: Str                      | purpose: Str {
   service         | "service NAME [before SERVICE]" | "add a service's line"
@@ -15,6 +15,7 @@ pub table Command | usage: Str                      | purpose: Str {
   move            | "move ID PLACE"                 | "move an event"
   label           | "label ID [LABEL]"              | "change what an event is called"
   remove          | "remove ID"                     | "remove a step, or both ends of an arrow"
+  why             | "why ID ID"                     | "show the chain that orders two events"
   layout          | "layout"                        | "list the diagram, for a program to read"
   help            | "help"                          | "list the commands"
   quit            | "quit"                          | "close the connection"
@@ -48,6 +49,7 @@ pub fn parse(line: Str) -> Request fails Refusal {
     ["move", id, place] => :change(:move(parse_id(id), parse_place(place)))
     ["label", id, ..] => :change(:relabel(parse_id(id), parse_label(words[2..])))
     ["remove", id] => :change(:remove(parse_id(id)))
+    ["why", one, other] => :ask(:why(parse_id(one), parse_id(other)))
     ["layout"] => :ask(:layout)
     ["help"] => :ask(:help)
     ["quit"] => :quit

@@ -15,7 +15,7 @@ pub type Refusal =
   | no_such_event(EventId)
   | service_exists(Name)
   | service_busy(Name)
-  | next_to_itself
+  | same_event
   | cycle(chain: List<Text>)
   | too_many(limit: Int, things: Text)
 
@@ -34,7 +34,7 @@ pub fn Refusal.message(self) -> Text {
     :no_such_event(id) => "missing there's no event {id}"
     :service_exists(name) => "exists there's already a service {name}"
     :service_busy(name) => "busy {name} still has events"
-    :next_to_itself => "itself an event can't move next to itself"
+    :same_event => "itself name two different events"
     :cycle(chain) => "cycle an event would come before itself: {chain.join(" -> ")}"
     :too_many(limit, things) => "quota a diagram has at most {limit} {things}"
   }
