@@ -8,6 +8,9 @@ import ./rows
 pub const max_services = 32
 pub const max_events = 1_000
 
+// The races can number half the square of this, and every one is listed.
+pub const max_accesses = 500
+
 // Each event has a row to itself, which is its index in `events`. A service's line is the events
 // that have that service, in the same order.
 pub type Diagram {
@@ -23,6 +26,8 @@ pub fn Diagram.new() -> Diagram { Diagram {} }
 // Where an event goes. It isn't given as a row, since other engineers' edits change the rows.
 pub type Place = bottom_of(Name) | before(EventId) | after(EventId)
 
+pub type Access = read | write
+
 pub type Edit =
   | add_service(name: Name, left_of: Name?)
   | drop_service(Name)
@@ -31,6 +36,8 @@ pub type Edit =
   | move(id: EventId, place: Place)
   | relabel(id: EventId, label: Label)
   | remove(EventId)
+  | mark(id: EventId, access: Access, names: List<Name>)
+  | clear(id: EventId, name: Name)
 
 // Returns the IDs of the events that it added.
 pub fn Diagram.apply(edit self, change: Edit) -> List<EventId> fails Refusal {
@@ -42,6 +49,8 @@ pub fn Diagram.apply(edit self, change: Edit) -> List<EventId> fails Refusal {
     :move(id, place) => @move(id, place)
     :relabel(id, label) => @relabel(id, label)
     :remove(id) => @remove(id)
+    :mark(id, access, names) => @mark(id, access, names)
+    :clear(id, name) => @clear(id, name)
   }
 
   []
@@ -159,4 +168,33 @@ fn Diagram.remove(edit self, id: EventId) {
   if @events.find_where(other => are_one_arrow(removed, other)) is some(other_end) {
     _ = @events.remove(other_end)
   }
+}
+
+// ## Reads and writes
+
+// Adds to what an event touches, so that two engineers who mark it at once both keep their marks.
+fn Diagram.mark(edit self, id: EventId, access: Access, names: [Name]) {
+  row = @row_of(id)
+  var reads = copy @events[row].reads, writes = copy @events[row].writes
+  for name in names {
+    _ = match access {
+      :read => reads.push_unique(name)
+      :write => writes.push_unique(name)
+    }
+  }
+
+  elsewhere = @events.sum(event => event.access_count()) - @events[row].access_count()
+  if elsewhere + reads.size + writes.size > max_accesses {
+    fail Refusal.too_many(max_accesses, "reads and writes")
+  }
+
+  @events[row].reads = reads
+  @events[row].writes = writes
+}
+
+fn Diagram.clear(edit self, id: EventId, name: Name) {
+  row = @row_of(id)
+  if not @events[row].touches(name) { fail Refusal.not_touched(id, name) }
+  @events[row].reads.retain(other => other != name)
+  @events[row].writes.retain(other => other != name)
 }

@@ -8,7 +8,18 @@ pub type EventId = distinct Int
 // An arrow is a send and a receive, and the receive has the ID after the send's.
 pub type Kind = step | send | receive
 
-pub data Event { id: EventId, service: Name, kind: Kind, label: Label = "" }
+pub data Event {
+  id: EventId,
+  service: Name,
+  kind: Kind,
+  label: Label = "",
+  reads: List<Name> = [],
+  writes: List<Name> = [],
+}
+
+pub fn Event.touches(self, name: Name) -> Bool { @reads.has(name) or @writes.has(name) }
+
+pub fn Event.access_count(self) -> Int { @reads.size + @writes.size }
 
 // How a chain shows it.
 pub fn Event.tag(self) -> Text { "{@id}@{@service}" }

@@ -5,7 +5,7 @@ import ./names { Label, Name }
 import ./refusal { Refusal }
 
 pub type Request = change(Edit) | ask(Query) | quit
-pub type Query = why(EventId, EventId) | layout | help
+pub type Query = why(EventId, EventId) | races | layout | help
 
 pub table Command | usage: Str                      | purpose: Str {
   service         | "service NAME [before SERVICE]" | "add a service's line"
@@ -15,6 +15,10 @@ pub table Command | usage: Str                      | purpose: Str {
   move            | "move ID PLACE"                 | "move an event"
   label           | "label ID [LABEL]"              | "change what an event is called"
   remove          | "remove ID"                     | "remove a step, or both ends of an arrow"
+  read            | "read ID DATA..."               | "say that an event reads some data"
+  write           | "write ID DATA..."              | "say that an event writes some data"
+  clear           | "clear ID DATA"                 | "say that it does neither"
+  races           | "races"                         | "list the races"
   why             | "why ID ID"                     | "show the chain that orders two events"
   layout          | "layout"                        | "list the diagram, for a program to read"
   help            | "help"                          | "list the commands"
@@ -49,6 +53,10 @@ pub fn parse(line: Str) -> Request fails Refusal {
     ["move", id, place] => :change(:move(parse_id(id), parse_place(place)))
     ["label", id, ..] => :change(:relabel(parse_id(id), parse_label(words[2..])))
     ["remove", id] => :change(:remove(parse_id(id)))
+    ["read", id, _, ..] => :change(:mark(parse_id(id), :read, words[2..].map(parse_name)))
+    ["write", id, _, ..] => :change(:mark(parse_id(id), :write, words[2..].map(parse_name)))
+    ["clear", id, name] => :change(:clear(parse_id(id), parse_name(name)))
+    ["races"] => :ask(:races)
     ["why", one, other] => :ask(:why(parse_id(one), parse_id(other)))
     ["layout"] => :ask(:layout)
     ["help"] => :ask(:help)

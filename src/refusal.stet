@@ -13,6 +13,7 @@ pub type Refusal =
   | bad_place
   | no_such_service(Name)
   | no_such_event(EventId)
+  | not_touched(id: EventId, name: Name)
   | service_exists(Name)
   | service_busy(Name)
   | same_event
@@ -32,6 +33,7 @@ pub fn Refusal.message(self) -> Text {
     :bad_place => "syntax a place is SERVICE, before:ID or after:ID"
     :no_such_service(name) => "missing there's no service {name}"
     :no_such_event(id) => "missing there's no event {id}"
+    :not_touched(id, name) => "missing event {id} doesn't touch {name}"
     :service_exists(name) => "exists there's already a service {name}"
     :service_busy(name) => "busy {name} still has events"
     :same_event => "itself name two different events"
