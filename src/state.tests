@@ -1,0 +1,216 @@
+// Compares the replies to random edits with a slow model, which is written from SPEC.md's words. It
+// has no rows, and calls none of the real code.
+import random
+import ./helpers { drawn, run }
+
+const services: List<Text> = ["a", "b", "c", "d"]
+const data_names: List<Text> = ["x", "y"]
+
+data Model {
+  lines: List<List<Int>> = List.filled(4, List<Int>()),  // each service's events, from the top
+  arrows: Set<(Int, Int)> = Set(),
+  reads: Set<(Int, Text)> = Set(),
+  writes: Set<(Int, Text)> = Set(),
+  next_id: Int = 1,
+}
+
+fn Model.ids(self) -> List<Int> { @lines.flat_map(line => line) }
+
+fn Model.links(self) -> Set<(Int, Int)> {
+  var links = copy @arrows
+  for line in @lines {
+    for i, earlier in line {
+      for later in line[i + 1..] { links.add((earlier, later)) }
+    }
+  }
+
+  links
+}
+
+// Every pair in which the first must come before the second.
+fn Model.order(self) -> Set<(Int, Int)> {
+  ids = @ids()
+  var pairs = @links()
+  for middle in ids {
+    for a in ids {
+      if not pairs.has((a, middle)) { continue }
+      for b in ids {
+        if pairs.has((middle, b)) { pairs.add((a, b)) }
+      }
+    }
+  }
+
+  pairs
+}
+
+fn Model.contested(self, a: Int, b: Int) -> List<Text> {
+  data_names.filter(name => {
+    both_touch = [a, b].all(id => @reads.has((id, name)) or @writes.has((id, name)))
+    both_touch and [a, b].any(id => @writes.has((id, name)))
+  })
+}
+
+fn Model.take_off_line(edit self, id: Int) {
+  for edit line in @lines { line.retain(other => other != id) }
+}
+
+data Spot { line: Int, index: Int, word: Text }
+
+// Picks a gap in a line, and one of the ways to name it.
+fn Model.random_spot(self, edit rng: random.Rng) -> Spot {
+  line = rng.below(services.size)
+  ids = @lines[line]
+  index = rng.below(ids.size + 1)
+  word = if index > 0 and rng.below(2) == 0 {
+    "after:{ids[index - 1]}"
+  } else if index < ids.size {
+    "before:{ids[index]}"
+  } else {
+    services[line]
+  }
+
+  Spot { line, index, word }
+}
+
+// Makes a random edit, even if that makes a cycle, and returns its command.
+fn Model.random_edit(edit self, edit rng: random.Rng) -> Text {
+  id = rng.choice(@ids()) else return @add_arrow(edit rng)
+  name = data_names[rng.below(data_names.size)]
+  match rng.below(13) {
+    0..=2 => @add_arrow(edit rng)
+    3 => {
+      spot = @random_spot(edit rng)
+      @lines[spot.line].insert(spot.index, @next_id)
+      @next_id += 1
+      "step {spot.word}"
+    }
+    4..=6 => {
+      @take_off_line(id)
+      spot = @random_spot(edit rng)
+      @lines[spot.line].insert(spot.index, id)
+      "move {id} {spot.word}"
+    }
+    7 => {
+      @take_off_line(id)
+      for (send, receive) in @arrows.keys() {
+        if id != send and id != receive { continue }
+        for end in [send, receive] { @take_off_line(end) }
+        @arrows.swap_remove((send, receive))
+      }
+
+      "remove {id}"
+    }
+    8 if @reads.has((id, name)) or @writes.has((id, name)) => {
+      @reads.swap_remove((id, name))
+      @writes.swap_remove((id, name))
+      "clear {id} {name}"
+    }
+    8..=10 => {
+      @reads.add((id, name))
+      "read {id} {name}"
+    }
+    else => {
+      @writes.add((id, name))
+      "write {id} {name}"
+    }
+  }
+}
+
+fn Model.add_arrow(edit self, edit rng: random.Rng) -> Text {
+  from = @random_spot(edit rng)
+  to = @random_spot(edit rng)
+  (send, receive) = (@next_id, @next_id + 1)
+  @lines[from.line].insert(from.index, send)
+  shift = if to.line == from.line and to.index >= from.index { 1 } else { 0 }
+  @lines[to.line].insert(to.index + shift, receive)
+  @arrows.add((send, receive))
+  @next_id += 2
+  "arrow {from.word} {to.word}"
+}
+
+fn number(word: Str) -> Int { word.to_int() else panic("not a number: {word}") }
+
+fn expect_same_layout(model: Model, layout: Str) {
+  var lines = List.filled(services.size, List<Int>()), rows = Map<Int, Int>()
+  var arrows = Set<(Int, Int)>(), races = List<(Int, Int, List<Text>)>()
+  for line in layout.lines() {
+    words = line.words().list()
+    match words[..] {
+      ["event", id, row, service, ..] => {
+        lines[services.find(service) else panic("no such service")].push(number(id))
+        expect number(row) == rows.size + 1
+        rows[number(id)] = number(row)
+      }
+      ["arrow", send, receive] => {
+        expect rows.get(number(send)) is some(top)
+          and rows.get(number(receive)) is some(bottom)
+          and top < bottom
+        arrows.add((number(send), number(receive)))
+      }
+      ["race", one, other, ..] => {
+        (a, b) = (number(one), number(other))
+        races.push((min(a, b), max(a, b), words[3..].map(name => "{name}").sorted()))
+      }
+      else => {}
+    }
+  }
+
+  expect lines == model.lines
+  expect arrows == model.arrows
+
+  order = model.order()
+  var expected = List<(Int, Int, List<Text>)>()
+  for a in model.ids() {
+    for b in model.ids() {
+      if a >= b or order.has((a, b)) or order.has((b, a)) { continue }
+      if not model.contested(a, b).is_empty() { expected.push((a, b, model.contested(a, b))) }
+    }
+  }
+
+  expect races.sorted() == expected.sorted()
+}
+
+fn expect_right_reason(model: Model, a: Int, b: Int, reply: Str) {
+  order = model.order()
+  chain = reply.strip_prefix("ok ordered ") else {
+    expect not order.has((a, b)) and not order.has((b, a))
+    expect reply.starts_with(
+      if model.contested(a, b).is_empty() { "ok unordered" } else { "ok race" }
+    )
+    return
+  }
+
+  ids = chain.split_text(" -> ").map(tag => number(tag.cut('@').0))
+  expect [ids[0], ids[ids.size - 1]].sorted() == [a, b].sorted()
+  links = model.links()
+  for i in 1..ids.size { expect links.has((ids[i - 1], ids[i])) }
+}
+
+test "random edits agree with the model" {
+  var refusals = 0, rounds_with_races = 0
+  for seed in 0..100 {
+    var rng = random.new(seed), model = Model {}
+    var state = drawn("service a; service b; service c; service d")
+    for _ in 0..50 {
+      var edited = copy model
+      reply = run(edit state, edited.random_edit(edit rng))
+      if edited.order().any(((a, b)) => a == b) {
+        expect reply.starts_with("error cycle")
+        refusals += 1
+      } else {
+        expect reply.starts_with("ok")
+        model = edited
+      }
+
+      expect_same_layout(model, run(edit state, "layout"))
+      if rng.choice(model.ids()) is some(a) and rng.choice(model.ids()) is some(b) and a != b {
+        expect_right_reason(model, a, b, run(edit state, "why {a} {b}"))
+      }
+    }
+
+    if run(edit state, "races").contains("race ") { rounds_with_races += 1 }
+  }
+
+  // The edits do reach the cases that matter.
+  expect refusals > 300 and rounds_with_races > 30
+}
