@@ -5,7 +5,7 @@ import ./names { Label, Name }
 import ./refusal { Refusal }
 
 pub type Request = change(Edit) | ask(Query) | quit
-pub type Query = why(EventId, EventId) | races | layout | help
+pub type Query = why(EventId, EventId) | races | picture | layout | help
 
 pub table Command | usage: Str                      | purpose: Str {
   service         | "service NAME [before SERVICE]" | "add a service's line"
@@ -20,6 +20,7 @@ pub table Command | usage: Str                      | purpose: Str {
   clear           | "clear ID DATA"                 | "say that it does neither"
   races           | "races"                         | "list the races"
   why             | "why ID ID"                     | "show the chain that orders two events"
+  picture         | "picture"                       | "draw the diagram"
   layout          | "layout"                        | "list the diagram, for a program to read"
   help            | "help"                          | "list the commands"
   quit            | "quit"                          | "close the connection"
@@ -58,6 +59,7 @@ pub fn parse(line: Str) -> Request fails Refusal {
     ["clear", id, name] => :change(:clear(parse_id(id), parse_name(name)))
     ["races"] => :ask(:races)
     ["why", one, other] => :ask(:why(parse_id(one), parse_id(other)))
+    ["picture"] => :ask(:picture)
     ["layout"] => :ask(:layout)
     ["help"] => :ask(:help)
     ["quit"] => :quit

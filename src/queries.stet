@@ -3,6 +3,7 @@ import unicode
 import ./diagram { Diagram }
 import ./event { Event, EventId }
 import ./order
+import ./picture
 import ./protocol { Command, Query }
 import ./races
 import ./refusal { Refusal }
@@ -12,6 +13,7 @@ pub fn answer(state: State, query: Query) -> Text fails Refusal {
   match query {
     :why(one, other) => why(state.diagram, one, other)
     :races => "races {state.version}\n{race_lines(state.diagram.events)}end\n"
+    :picture => "picture {state.version}\n{picture.draw(state.diagram)}end\n"
     :layout => layout(state)
     :help => help()
   }
