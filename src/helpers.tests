@@ -7,9 +7,9 @@ import ./state { State }
 pub fn run(edit state: State, line: Str) -> Text {
   reply = {
     match protocol.parse(line) {
-      :change(change) => state.apply(change)
+      :change(change) => state.apply(change, line)
       :ask(query) => queries.answer(state, query)
-      :quit => "ok"
+      :watch(_) | :quit => "ok"
     }
   } catch refusal {
     "error {refusal.message()}"

@@ -15,7 +15,7 @@ fn send(connection: Str, line: Str) -> Text {
 
 fn receive(connection: Str) -> Text { write_bytes(connection, "", 1s).bytes().utf8_lossy() }
 
-fn join(name: Str) { expect send(name, "join {name}") == "ok\n" }
+fn join(name: Str) { expect send(name, "join {name} off") == "ok\n" }
 
 test "engineers share one diagram" {
   with_server(() => {
@@ -100,5 +100,125 @@ test "a confirmed edit survives a power failure" {
     start([])
     join("bob")
     expect send("bob", "layout") == "layout 1\nservice cart\nend\n"
+  })
+}
+
+// ## Mirroring
+
+// The last view in some text, without its heading.
+fn last_view(text: Str) -> Text {
+  lines = text.lines()
+  heading = lines.find_last_where(
+    line => line.starts_with("update ") or line.starts_with("layout ")
+  ) else panic("there's no view")
+  lines[heading + 1..].join("\n")
+}
+
+test "an engineer gets the picture on joining, and after everyone's edits" {
+  with_server(() => {
+    expect send("ann", "join ann") == "ok\nupdate picture 0\n(no services yet)\nend\n"
+    join("bob")
+    expect send("bob", "service web") == "ok\n"
+    expect receive("ann") == "update picture 1 bob: service web\n  web\nno races\nend\n"
+    expect send("ann", "step web pay")
+      == "ok 1\nupdate picture 2 ann: step web pay\n   web\n1  ●         pay\nno races\nend\n"
+
+    expect send("bob", "remove 7").starts_with("error missing")
+    expect receive("ann") == "" and receive("bob") == ""
+  })
+}
+
+test "a watcher sees a race appear and go, until it stops watching" {
+  with_server(() => {
+    for name in ["ann", "bob"] { join(name) }
+    _ = send("bob", "service a\nservice b\nstep a\nstep b\nwrite 1 x")
+    expect send("ann", "watch races") == "ok\nupdate races 5 bob: write 1 x\nend\n"
+    _ = send("bob", "read 2 x")
+    expect receive("ann") == "update races 6 bob: read 2 x\nrace 1 2 x\nend\n"
+    _ = send("bob", "arrow a before:2")
+    expect receive("ann") == "update races 7 bob: arrow a before:2\nend\n"
+
+    expect send("ann", "watch all").starts_with("error syntax")
+    expect send("ann", "watch off") == "ok\n"
+    _ = send("bob", "remove 3")
+    expect receive("ann") == ""
+  })
+}
+
+test "an update doesn't lose a line that has partly arrived" {
+  with_server(() => {
+    _ = send("ann", "join ann races")
+    join("bob")
+    _ = write_bytes("ann", "step ", 1s)
+    _ = send("bob", "service web")
+    expect receive("ann") == "update races 1 bob: service web\nend\n"
+    expect send("ann", "web").starts_with("ok 1\n")
+  })
+}
+
+test "of two arrows that together make a cycle, only one is accepted" {
+  with_server(() => {
+    for name in ["ann", "bob"] { join(name) }
+    _ = send("ann", "service a\nservice b\nstep a\nstep b")
+    edits = [("ann", "arrow after:1 before:2"), ("bob", "arrow after:2 before:1")]
+    replies =
+      simulate(only: [], () => tasks.map(edits, ((name, line)) => send(name, line))).sorted()
+    expect replies[0].starts_with("error cycle") and replies[1] == "ok 3 4\n"
+  })
+}
+
+test "five engineers who edit at once end with the same layout, and never go back" {
+  with_server(() => {
+    names = ["ann", "bob", "cat", "dan", "eve"]
+    join("owner")
+    _ = send("owner", "service hub\nstep hub")
+    for name in names { _ = send(name, "join {name} layout") }
+    replies = simulate(only: [], () => {
+      tasks.map(names, name => send(name, "service {name}\narrow {name} before:1"))
+    })
+
+    final = send("owner", "layout")
+    expect final.starts_with("layout 12\n")
+    for i, name in names {
+      received = replies[i] + receive(name)
+      expect last_view(received) == last_view(final)
+
+      updates = received.lines().filter(line => line.starts_with("update "))
+      versions = updates.map(line => line.words().get(2)?.to_int() else panic("no version"))
+      for at in 1..versions.size { expect versions[at - 1] < versions[at] }
+    }
+  })
+}
+
+test "a watcher that stops reading holds nobody up, and then skips to the newest version" {
+  with_server(() => {
+    _ = send("slow", "join slow layout")
+    join("ann")
+    _ = send("ann", "service web")
+    for id in 1..=80 {
+      expect send("ann", "step web {"x".repeat(120)}") == "ok {id}\n"
+    }
+
+    received = receive("slow")
+    expect received.count("update ") < 60
+    expect last_view(received) == last_view(send("ann", "layout"))
+  })
+}
+
+// This runs many times, with a crash, a power loss or a disk fault at each step in turn.
+test "whatever fails, an arrow is saved whole or not at all, and one that anyone saw is kept" {
+  with_server(() => {
+    join("ann")
+    _ = send("ann", "service web")
+    _ = send("watcher", "join watcher layout")
+    (reply, update) = simulate(() => (send("ann", "arrow web web"), receive("watcher")))
+
+    join("bob")
+    layout = send("bob", "layout")
+    was_saved =
+      layout == "layout 2\nservice web\nevent 1 1 web send\nevent 2 2 web receive\narrow 1 2\nend\n"
+    was_dropped = layout == "layout 1\nservice web\nend\n"
+    expect was_saved
+      or (was_dropped and not reply.starts_with("ok") and not update.contains("arrow"))
   })
 }

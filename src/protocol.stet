@@ -4,26 +4,31 @@ import ./event { EventId }
 import ./names { Label, Name }
 import ./refusal { Refusal }
 
-pub type Request = change(Edit) | ask(Query) | quit
-pub type Query = why(EventId, EventId) | races | picture | layout | help
+pub type Request = change(Edit) | ask(Query) | watch(View?) | quit
+pub type Query = why(EventId, EventId) | show(View) | help
+pub type View = picture | layout | races
 
-pub table Command | usage: Str                      | purpose: Str {
-  service         | "service NAME [before SERVICE]" | "add a service's line"
-  drop            | "drop SERVICE"                  | "remove a service that has no events"
-  step            | "step PLACE [LABEL]"            | "add a step at SERVICE (its bottom), before:ID or after:ID"
-  arrow           | "arrow PLACE PLACE [LABEL]"     | "add a message from one place to another"
-  move            | "move ID PLACE"                 | "move an event"
-  label           | "label ID [LABEL]"              | "change what an event is called"
-  remove          | "remove ID"                     | "remove a step, or both ends of an arrow"
-  read            | "read ID DATA..."               | "say that an event reads some data"
-  write           | "write ID DATA..."              | "say that an event writes some data"
-  clear           | "clear ID DATA"                 | "say that it does neither"
-  races           | "races"                         | "list the races"
-  why             | "why ID ID"                     | "show the chain that orders two events"
-  picture         | "picture"                       | "draw the diagram"
-  layout          | "layout"                        | "list the diagram, for a program to read"
-  help            | "help"                          | "list the commands"
-  quit            | "quit"                          | "close the connection"
+// `view` is what the engineer is sent after each edit.
+pub data Join { name: Name, view: View? }
+
+pub table Command | usage: Str                       | purpose: Str {
+  service         | "service NAME [before SERVICE]"  | "add a service's line"
+  drop            | "drop SERVICE"                   | "remove a service that has no events"
+  step            | "step PLACE [LABEL]"             | "add a step at SERVICE (its bottom), before:ID or after:ID"
+  arrow           | "arrow PLACE PLACE [LABEL]"      | "add a message from one place to another"
+  move            | "move ID PLACE"                  | "move an event"
+  label           | "label ID [LABEL]"               | "change what an event is called"
+  remove          | "remove ID"                      | "remove a step, or both ends of an arrow"
+  read            | "read ID DATA..."                | "say that an event reads some data"
+  write           | "write ID DATA..."               | "say that an event writes some data"
+  clear           | "clear ID DATA"                  | "say that it does neither"
+  races           | "races"                          | "list the races"
+  why             | "why ID ID"                      | "show the chain that orders two events"
+  picture         | "picture"                        | "draw the diagram"
+  layout          | "layout"                         | "list the diagram, for a program to read"
+  watch           | "watch picture|layout|races|off" | "choose what you're sent after each edit"
+  help            | "help"                           | "list the commands"
+  quit            | "quit"                           | "close the connection"
 }
 
 // What one engineer types is shown on the others' terminals, so it may have no control characters.
@@ -33,10 +38,11 @@ pub fn to_text(line: [u8]) -> Text fails Refusal {
   text.trim()
 }
 
-// Parses a connection's first line, and returns the engineer's name.
-pub fn parse_join(line: Str) -> Name fails Refusal {
+// Parses a connection's first line.
+pub fn parse_join(line: Str) -> Join fails Refusal {
   match line.words().list()[..] {
-    ["join", name] => parse_name(name)
+    ["join", name] => Join { name: parse_name(name), view: :picture }
+    ["join", name, view] => Join { name: parse_name(name), view: parse_watched(view) }
     else => fail Refusal.not_joined
   }
 }
@@ -57,15 +63,20 @@ pub fn parse(line: Str) -> Request fails Refusal {
     ["read", id, _, ..] => :change(:mark(parse_id(id), :read, words[2..].map(parse_name)))
     ["write", id, _, ..] => :change(:mark(parse_id(id), :write, words[2..].map(parse_name)))
     ["clear", id, name] => :change(:clear(parse_id(id), parse_name(name)))
-    ["races"] => :ask(:races)
     ["why", one, other] => :ask(:why(parse_id(one), parse_id(other)))
-    ["picture"] => :ask(:picture)
-    ["layout"] => :ask(:layout)
+    [word] if View.from_name(word) is some(view) => :ask(:show(view))
+    ["watch", view] => :watch(parse_watched(view))
     ["help"] => :ask(:help)
     ["quit"] => :quit
     [word, ..] if Command.from_name(word) is some(command) => fail Refusal.usage(command.usage)
     else => fail Refusal.unknown_command
   }
+}
+
+fn parse_watched(word: Str) -> View? {
+  if word == "off" { return none }
+  view = View.from_name(word) else fail Refusal.bad_view
+  view
 }
 
 fn parse_name(word: Str) -> Name { Name.of(word.lower_ascii()) else fail Refusal.bad_name }

@@ -11,6 +11,7 @@ pub type Refusal =
   | bad_label
   | bad_id
   | bad_place
+  | bad_view
   | no_such_service(Name)
   | no_such_event(EventId)
   | not_touched(id: EventId, name: Name)
@@ -31,6 +32,7 @@ pub fn Refusal.message(self) -> Text {
     :bad_label => "syntax a label is at most {names.max_label_size} bytes"
     :bad_id => "syntax an event's ID is a number"
     :bad_place => "syntax a place is SERVICE, before:ID or after:ID"
+    :bad_view => "syntax you can watch picture, layout, races or off"
     :no_such_service(name) => "missing there's no service {name}"
     :no_such_event(id) => "missing there's no event {id}"
     :not_touched(id, name) => "missing event {id} doesn't touch {name}"

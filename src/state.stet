@@ -7,7 +7,8 @@ import ./refusal { Refusal }
 // The diagram is saved whole, since its rules are about the whole of it. Its quotas keep it small.
 pub type State {
   pub readonly diagram: Diagram = Diagram.new(),
-  pub readonly version: Int = 0,  // how many edits have been accepted
+  pub readonly version: Int = 0,      // how many edits have been accepted
+  pub readonly last_edit: Text = "",  // who made it and what they typed
 }
 
 pub State is store.Tables
@@ -21,8 +22,9 @@ pub State is saved_state.Stored {
 }
 
 // Makes an edit, and returns the reply to it.
-pub fn State.apply(edit self, change: Edit) -> Text fails Refusal {
+pub fn State.apply(edit self, change: Edit, description: Str) -> Text fails Refusal {
   new_ids = @diagram.apply(change)
   @version += 1
+  @last_edit = description
   "ok{new_ids.map(id => " {id}").join("")}\n"
 }

@@ -1,13 +1,15 @@
-// Handles one connection. An edit gets its reply only once it's on disk.
+// Handles one connection. Nobody hears of an edit, even its author, until it's on disk.
 import error
 import net
 import server/listener
 import server/rules
 import ./diagram { Edit }
-import ./protocol
+import ./names { Name }
+import ./protocol { View }
 import ./queries
 import ./refusal { Refusal }
 import ./state { database }
+import ./views
 
 const max_line_size = 1_024
 
@@ -17,38 +19,76 @@ pub const options: listener.Options = listener.Options {
   shutdown_timeout: 4s,
 }
 
+// `shown` is the version that this client was last sent as an update.
+type Session { name: Name, view: View?, shown: Int? = none, has_quit: Bool = false }
+
 pub fn handle_connection(edit connection: listener.Connection) {
   connection.mark_idle()
   first_line = connection.read_line(max_line_size)
 
   // A client that doesn't join may be speaking another protocol, so its later lines mustn't run.
-  _ = protocol.parse_join(protocol.to_text(first_line)) catch refusal {
+  join = protocol.parse_join(protocol.to_text(first_line)) catch refusal {
     return connection.send(error_line(refusal))
   }
 
   connection.send("ok\n")
-  connection.idle_timeout = forever  // An engineer may think for hours.
-  loop {
-    connection.mark_idle()  // A shutdown doesn't wait for a connection that is between requests.
-    line = connection.read_line(max_line_size)
-    reply = respond(line) catch refusal { error_line(refusal) }
-    connection.send(reply else return connection.send("ok\n"))
+  connection.idle_timeout = forever  // An engineer may only watch. TCP keepalive drops a dead one.
+  var session = Session { name: join.name, view: join.view }
+  while not session.has_quit {
+    session.send_update(edit connection)
+    line = session.next_line(edit connection) else continue
+    reply = session.respond(line) catch refusal { error_line(refusal) }
+    connection.send(reply)
   }
 }
 
-// Returns the reply, or none if the client has quit.
-fn respond(line: [u8]) -> Text? fails Refusal {
+// An update has the whole view, so a client that falls behind skips to the newest, and needs no
+// outbox.
+fn Session.send_update(edit self, edit connection: listener.Connection) {
+  view = @view else return
+  state = database.state()
+  if @shown == state.version { return }
+
+  heading = "update {view.name} {state.version} {state.last_edit}".trim_end()
+  @shown = state.version
+  connection.send("{heading}\n{views.render(state.diagram, view)}")
+}
+
+// Waits for the client's next line. Returns none if an update is due first.
+fn Session.next_line(self, edit connection: listener.Connection) -> List<u8>? {
+  connection.mark_idle()  // A shutdown doesn't wait for a connection that is between requests.
+  if @view is none { return connection.read_line(max_line_size) }
+
+  shown = @shown
+  news = database.watch(state => shown != state.version) catch failure {
+    Log.line("can't watch the diagram: {failure}")
+    fail listener.EndReason.aborted
+  }
+
+  connection.read_line_or(max_line_size, news.key, () => news.is_due())
+}
+
+fn Session.respond(edit self, line: [u8]) -> Text fails Refusal {
   text = protocol.to_text(line)
   if text.is_empty() { return "" }
   match protocol.parse(text) {
-    :change(change) => save(change)
-    :ask(query) => queries.answer(database.state(), query)
-    :quit => none
+    :change(change) => return save(change, "{@name}: {text}")
+    :ask(query) => return queries.answer(database.state(), query)
+    :watch(view) => {
+      @view = view
+      @shown = none
+    }
+    :quit => @has_quit = true
   }
+
+  "ok\n"
 }
 
-fn save(change: Edit) -> Text fails Refusal {
-  database.change(rules.no_caller(), (state, _) => state.apply(change)) catch error.Error(failure) {
+fn save(change: Edit, description: Str) -> Text fails Refusal {
+  database.change(
+    rules.no_caller(),
+    (state, _) => state.apply(change, description),
+  ) catch error.Error(failure) {
     Log.line("can't save an edit: {failure}")
     if failure.had_no_effect() {
       "error unsaved the server couldn't save that, so try again later\n"

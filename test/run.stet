@@ -12,7 +12,7 @@ fn main() {
   if Exec.stream(server, :output)?.next() is none { panic("the server didn't start") }
 
   client = net.connect("127.0.0.1", port)
-  for line in ["join ann\n", "service cart\n"] {
+  for line in ["join ann off\n", "service cart\n"] {
     client.add(line.bytes)
     if (client.next() else []).utf8_lossy() != "ok\n" { panic("a request was refused") }
   }

@@ -1,0 +1,50 @@
+// The ways to show the whole diagram.
+import ./diagram { Diagram }
+import ./event { Event }
+import ./picture
+import ./protocol { View }
+import ./races
+
+// Returns the lines that follow a view's heading.
+pub fn render(diagram: Diagram, view: View) -> Text {
+  lines = match view {
+    :picture => picture.draw(diagram)
+    :layout => layout_lines(diagram) + race_lines(diagram.events)
+    :races => race_lines(diagram.events)
+  }
+
+  lines + "end\n"
+}
+
+fn race_lines(events: [Event]) -> Text {
+  var text = ""
+  for race in races.find(events) {
+    upper = events[race.upper]
+    lower = events[race.lower]
+    text.add("race {upper.id} {lower.id} {races.contested(upper, lower).join(" ")}\n")
+  }
+
+  text
+}
+
+fn layout_lines(diagram: Diagram) -> Text {
+  var text = ""
+  for service in diagram.services { text.add("service {service}\n") }
+  for row, event in diagram.events {
+    text.add(
+      "event {event.id} {row + 1} {event.service} {event.kind.name} {event.label}".trim_end()
+    )
+    text.add("\n")
+  }
+
+  for event in diagram.events {
+    if event.kind is :send { text.add("arrow {event.id} {event.receive_id()}\n") }
+  }
+
+  for event in diagram.events {
+    if not event.reads.is_empty() { text.add("reads {event.id} {event.reads.join(" ")}\n") }
+    if not event.writes.is_empty() { text.add("writes {event.id} {event.writes.join(" ")}\n") }
+  }
+
+  text
+}
