@@ -4,17 +4,18 @@ import net
 import server/listener
 import server/rules
 import ./diagram { Edit }
+import ./mirror
 import ./names { Name }
 import ./protocol { View }
 import ./queries
 import ./refusal { Refusal }
 import ./state { database }
-import ./views
 
 const max_line_size = 1_024
 
 pub const options: listener.Options = listener.Options {
   files_per_connection: 0,
+  memory_per_connection: 12 << 20,  // the picture of the largest diagram
   request_read_timeout: 30s,
   shutdown_timeout: 4s,
 }
@@ -49,9 +50,8 @@ fn Session.send_update(edit self, edit connection: listener.Connection) {
   state = database.state()
   if @shown == state.version { return }
 
-  heading = "update {view.name} {state.version} {state.last_edit}".trim_end()
   @shown = state.version
-  connection.send("{heading}\n{views.render(state.diagram, view)}")
+  connection.send(mirror.update(state, view).value)
 }
 
 // Waits for the client's next line. Returns none if an update is due first.

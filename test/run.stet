@@ -1,21 +1,91 @@
-// A short check of the built server, over real sockets. Its path is in PROGRAM, and PORT is free.
+// Runs the built server over real sockets: the largest diagram that the quotas allow, with the most
+// races and the longest names, mirrored to many watchers and then read back after a kill.
 import exec
 import net
 import settings
 
-fn main() {
+const watcher_count = 20
+const accesses = 500
+
+fn start_server(port: net.Port) -> exec.Child {
   program = Env.get("PROGRAM") else panic("PROGRAM isn't set")
-  port = settings.port("PORT") else panic("PORT isn't set")
   command = exec.any_program(program, ["--listen", "127.0.0.1:{port}"])
   :started(server) = exec.start(command, exec.Start { output: :pipe, error: :inherit })
     else panic("the server didn't start")
   if Exec.stream(server, :output)?.next() is none { panic("the server didn't start") }
+  server
+}
 
-  client = net.connect("127.0.0.1", port)
-  for line in ["join ann off\n", "service cart\n"] {
-    client.add(line.bytes)
-    if (client.next() else []).utf8_lossy() != "ok\n" { panic("a request was refused") }
+fn read_through(client: net.Conn, ending: Str) -> Text {
+  var bytes = List<u8>()
+  while not bytes.ends_with(ending) { bytes.append(client.next() else panic("the server hung up")) }
+  bytes.into_text() else panic("a reply isn't UTF-8")
+}
+
+fn ask(client: net.Conn, line: Str, ending: Str = "\n") -> Text {
+  client.add("{line}\n".bytes)
+  read_through(client, ending)
+}
+
+fn expect_ok(client: net.Conn, line: Str) {
+  if not ask(client, line).starts_with("ok") { panic("a request was refused") }
+}
+
+fn service(index: Int) -> Text { "s{index % 32}".pad_end(32, 'x') }
+
+// Every pair of steps races unless they share a line. The arrows are all in flight at once.
+fn draw_largest(editor: net.Conn) {
+  label = "l".repeat(120)
+  for i in 0..32 { expect_ok(editor, "service {service(i)}") }
+  for i in 0..accesses {
+    expect_ok(editor, "step {service(i)} {label}")
+    expect_ok(editor, "write {i + 1} {"d".repeat(32)}")
   }
 
-  if exec.stop(server, :term, 10s) is not :exited(0) { panic("the server didn't stop cleanly") }
+  for _ in 0..250 { expect_ok(editor, "arrow before:1 {service(1)} {label}") }
+}
+
+fn expected_races() -> Int {
+  var count = 0
+  for a in 0..accesses {
+    for b in 0..a {
+      if a % 32 != b % 32 { count += 1 }
+    }
+  }
+
+  count
+}
+
+fn main() {
+  port = settings.port("PORT") else panic("PORT isn't set")
+  server = start_server(port)
+  editor = net.connect("127.0.0.1", port)
+  expect_ok(editor, "join ann off")
+  draw_largest(editor)
+
+  var watchers = List<net.Conn>()
+  for i in 0..watcher_count {
+    watchers.push(net.connect("127.0.0.1", port))
+    _ = ask(watchers[i], "join watcher-{i}", "\nend\n")
+  }
+
+  // No watcher is reading yet, and the editor still gets its replies.
+  expect_ok(editor, "move 1000 after:2")
+  expect_ok(editor, "why 999 482")
+  if not ask(editor, "move 999 after:482").starts_with("error cycle") { panic("a cycle got in") }
+  picture = ask(editor, "picture", "\nend\n")
+  for watcher in watchers {
+    update = read_through(watcher, "\nend\n")
+    if update.cut('\n').1 != picture.cut('\n').1 { panic("a watcher has another picture") }
+  }
+
+  if ask(editor, "races", "\nend\n").count("\nrace ") != expected_races() { panic("wrong races") }
+
+  layout = ask(editor, "layout", "\nend\n")
+  _ = exec.stop(server, :kill, 10s)
+  restarted = start_server(port)
+  reader = net.connect("127.0.0.1", port)
+  expect_ok(reader, "join bob off")
+  if ask(reader, "layout", "\nend\n") != layout { panic("the diagram changed in a restart") }
+  if exec.stop(restarted, :term, 10s) is not :exited(0) { panic("the server didn't stop cleanly") }
 }
