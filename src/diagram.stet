@@ -1,6 +1,7 @@
 // The diagram, and the edits that it accepts. Only this module can change one.
 import server/store
-import ./event { are_one_arrow, Event, EventId }
+import ./chains { arrows_point_down, comes_before }
+import ./event { are_one_arrow, Event, EventId, ids_differ }
 import ./names { Label, Name }
 import ./refusal { Refusal }
 import ./rows
@@ -17,6 +18,17 @@ pub type Diagram {
   pub readonly services: List<Name> = [],  // from left to right
   pub readonly events: List<Event> = [],   // from top to bottom
   next_id: Int = 1,
+}
+  // **Rows.** Every arrow arrives on a lower row than it leaves.
+  // allow(slow-guard): it's only read from the server's own store, and has at most max_events.
+  claim arrows_point_down(@events) and ids_differ(@events)
+  claim @next_id >= 1 and every event in @events { Int(event.id) < @next_id }
+
+// **No cycles.** This holds of every Diagram, so no combination of edits can break it.
+pub proof fn no_event_comes_before_itself(diagram: Diagram, row: Int) {
+  claim not comes_before(diagram.events, row, row)
+
+  chains.chains_go_down(diagram.events, row, row)
 }
 
 pub Diagram is store.Row
@@ -148,6 +160,12 @@ fn Diagram.move(edit self, id: EventId, place: Place) {
 }
 
 fn Diagram.with_rows_assigned(self, draft: [Event], edited: Size) -> List<Event> {
+  proved require rows.is_draft(draft, edited)
+  claim if succeeds { arrows_point_down(result) and ids_differ(result) }
+  claim if succeeds {
+    every event in result { draft.has(event) }
+  }
+
   rows.assign(draft, edited) catch cycle {
     fail Refusal.cycle(cycle.rows.map(row => @name_in_refusal(draft[row])))
   }

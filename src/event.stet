@@ -3,7 +3,7 @@ import ./names { Label, Name }
 
 // IDs count from 1 and are never used again, so an edit can't land on another event than the one
 // that its author was looking at.
-pub type EventId = distinct Int
+pub type EventId = distinct Int where it >= 0
 
 // An arrow is a send and a receive, and the receive has the ID after the send's.
 pub type Kind = step | send | receive
@@ -26,8 +26,19 @@ pub fn Event.tag(self) -> Text { "{@id}@{@service}" }
 
 pub fn Event.receive_id(self) -> EventId { EventId(Int(@id) + 1) }
 
+// For either end of an arrow, the number in its send's ID.
+pub fn Event.arrow(self) -> Int {
+  if @kind is :receive { Int(@id) - 1 } else { Int(@id) }
+}
+
 pub fn is_arrow(from: Event, to: Event) -> Bool {
-  from.kind is :send and to.kind is :receive and to.id == from.receive_id()
+  from.kind is :send and to.kind is :receive and from.arrow() == to.arrow()
 }
 
 pub fn are_one_arrow(a: Event, b: Event) -> Bool { is_arrow(a, b) or is_arrow(b, a) }
+
+pub spec fn ids_differ(events: [Event]) -> Bool {
+  every a in 0..events.size {
+    every b in 0..a { events[a].id != events[b].id }
+  }
+}
