@@ -1,4 +1,5 @@
 // Finds the pairs of events that could race.
+import ./chains { arrows_point_down, comes_before }
 import ./event { Event }
 import ./names { Name }
 import ./order
@@ -6,14 +7,56 @@ import ./order
 // The rows of two events, with the higher one first.
 pub data Race { upper: Size, lower: Size }
 
+// These two restate SPEC.md's rule, and share nothing with the code below.
+pub spec fn conflict_on(a: Event, b: Event, name: Name) -> Bool {
+  (a.reads.has(name) or a.writes.has(name))
+    and (b.reads.has(name) or b.writes.has(name))
+    and (a.writes.has(name) or b.writes.has(name))
+}
+
+pub spec fn is_race(events: [Event], a: Size, b: Size) -> Bool {
+  a < events.size
+    and b < events.size
+    and a != b
+    and not comes_before(events, a, b)
+    and not comes_before(events, b, a)
+    and any name: Name { conflict_on(events[a], events[b], name) }
+}
+
 // Returns each race once, from the top down.
 pub fn find(events: [Event]) -> List<Race> {
+  proved require arrows_point_down(events)
+
+  // **Races.** Every pair that's flagged is a race, and every race is flagged.
+  claim every race in result {
+    race.upper < race.lower and is_race(events, race.upper, race.lower)
+  }
+
+  claim lists_all(events, result, events.size)
+
   var races = List<Race>()
   for upper, event in events {
+    invariant every race in races {
+      race.upper < race.lower and is_race(events, race.upper, race.lower)
+    }
+
+    invariant lists_all(events, races, upper)
+
     if event.access_count() == 0 { continue }
 
     followers = order.followers(events, upper)
     for lower in upper + 1..events.size {
+      invariant every race in races {
+        race.upper < race.lower and is_race(events, race.upper, race.lower)
+      }
+
+      invariant lists_all(events, races, upper)
+      invariant every done in upper + 1..lower {
+        if is_race(events, upper, done) { races.has(Race { upper, lower: done }) }
+      }
+
+      proof order.is_exact(followers, lower)
+      proof chains.chains_go_down(events, lower, upper)
       if not followers.has(lower) and not contested(event, events[lower]).is_empty() {
         races.push(Race { upper, lower })
       }
@@ -23,8 +66,19 @@ pub fn find(events: [Event]) -> List<Race> {
   races
 }
 
+// It has every race whose upper event is above `end`.
+pub spec fn lists_all(events: [Event], races: [Race], end: Size) -> Bool {
+  every upper in 0..end {
+    every lower in upper + 1..events.size {
+      if is_race(events, upper, lower) { races.has(Race { upper, lower }) }
+    }
+  }
+}
+
 // The data that both events touch and at least one writes.
 pub fn contested(a: Event, b: Event) -> List<Name> {
+  claim every name: Name { result.has(name) == conflict_on(a, b, name) }
+
   a.writes.filter(name => b.touches(name))
     + a.reads.filter(name => b.writes.has(name) and not a.writes.has(name))
 }

@@ -1,6 +1,5 @@
 // The ways to show the whole diagram.
 import ./diagram { Diagram }
-import ./event { Event }
 import ./picture
 import ./protocol { View }
 import ./races
@@ -9,14 +8,15 @@ import ./races
 pub fn render(diagram: Diagram, view: View) -> Text {
   lines = match view {
     :picture => picture.draw(diagram)
-    :layout => layout_lines(diagram) + race_lines(diagram.events)
-    :races => race_lines(diagram.events)
+    :layout => layout_lines(diagram) + race_lines(diagram)
+    :races => race_lines(diagram)
   }
 
   lines + "end\n"
 }
 
-fn race_lines(events: [Event]) -> Text {
+fn race_lines(diagram: Diagram) -> Text {
+  events = diagram.events
   var text = ""
   for race in races.find(events) {
     upper = events[race.upper]
