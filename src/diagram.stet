@@ -53,6 +53,8 @@ pub type Edit =
 
 // Returns the IDs of the events that it added.
 pub fn Diagram.apply(edit self, change: Edit) -> List<EventId> fails Refusal {
+  claim if fails { identical(self, old self) }
+
   match change {
     :add_service(name, left_of) => @add_service(name, left_of)
     :drop_service(name) => @drop_service(name)

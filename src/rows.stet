@@ -15,13 +15,39 @@ pub spec fn is_draft(events: [Event], edited: Int) -> Bool {
   }
 }
 
+// Two events on one line in `after` were in the same order in `before`.
+pub spec fn keeps_lines(before: [Event], after: [Event]) -> Bool {
+  every lower in 0..after.size {
+    every upper in 0..lower {
+      if after[upper].service == after[lower].service {
+        any b in 0..before.size {
+          any a in 0..b { before[a] == after[upper] and before[b] == after[lower] }
+        }
+      }
+    }
+  }
+}
+
 // Returns the events in their new rows. They move only if they have to, since people are looking at
 // them.
 pub fn assign(events: [Event], edited: Size) -> List<Event> fails Cycle {
   proved require is_draft(events, edited)
   claim if succeeds { arrows_point_down(result) and ids_differ(result) }
+
+  // **Lines.** No event is added, lost or changed, and no service's line is reordered.
   claim if succeeds {
     every event in result { events.has(event) }
+  }
+
+  claim if succeeds {
+    every event in events { result.has(event) }
+  }
+
+  claim if succeeds { keeps_lines(events, result) }
+
+  // **Refusals.** It only fails if there really is a cycle.
+  claim if fails {
+    any row in 0..events.size { comes_before(events, row, row) }
   }
 
   other_end = events.find_where(other => are_one_arrow(events[edited], other)) else return events
@@ -54,14 +80,25 @@ fn lowered(events: [Event], receive: Size, send: Size) -> List<Size> fails Cycle
     }
   }
 
+  claim if succeeds {
+    every row in 0..events.size { result.has(row) }
+  }
+
+  claim if fails { comes_before(events, receive, receive) }
+
   followers = order.followers(events, receive)
-  if followers.has(send) { fail Cycle { rows: followers.chain_to(send) + [receive] } }
+  if followers.has(send) {
+    rows = followers.chain_to(send) + [receive]
+    proof chains.chain_orders(events, Chain { rows }, receive, receive)
+    fail Cycle { rows }
+  }
 
   var above = List<Size>(), below = List<Size>()
   for row in 0..events.size {
     invariant above.size + below.size == row
     invariant every done in above { done < row and not goes_below(followers, send, done) }
     invariant every done in below { done < row and goes_below(followers, send, done) }
+    invariant every done in 0..row { above.has(done) or below.has(done) }
     invariant is_rising(above) and is_rising(below)
 
     if goes_below(followers, send, row) { below.push(row) } else { above.push(row) }
