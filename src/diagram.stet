@@ -1,7 +1,7 @@
 // The diagram, and the edits that it accepts. Only this module can change one.
 import server/store
 import ./chains { arrows_point_down, comes_before }
-import ./event { are_one_arrow, Event, EventId, ids_differ }
+import ./event { are_one_arrow, arrows_are_whole, Event, EventId, ids_differ }
 import ./names { Label, Name }
 import ./refusal { Refusal }
 import ./rows
@@ -23,6 +23,8 @@ pub type Diagram {
   // allow(slow-guard): it's only read from the server's own store, and has at most max_events.
   claim arrows_point_down(@events) and ids_differ(@events)
   claim @next_id >= 1 and every event in @events { Int(event.id) < @next_id }
+  // allow(slow-guard): as above.
+  claim arrows_are_whole(@events) and every event in @events { @services.has(event.service) }
 
 // **No cycles.** This holds of every Diagram, so no combination of edits can break it.
 pub proof fn no_event_comes_before_itself(diagram: Diagram, row: Int) {
@@ -144,6 +146,9 @@ fn Diagram.add_arrow(edit self, from: Place, to: Place, label: Label) -> List<Ev
   var draft = copy @events
   draft.insert(start.row, send)
   draft.insert(receive_row, receive)
+  prove draft.has(send) and draft.has(receive)
+  prove every event in @events { draft.has(event) }
+  prove every event in draft { event == send or event == receive or @events.has(event) }
   @events = @with_rows_assigned(draft, receive_row)
   @next_id += 2
   [send.id, receive.id]
@@ -158,12 +163,19 @@ fn Diagram.move(edit self, id: EventId, place: Place) {
   var draft = copy @events
   moved = Event { ..draft.remove(from), service: gap.service }
   draft.insert(to, moved)
+  prove draft[to].id == @events[from].id and draft[to].kind == @events[from].kind
+  prove every event in @events { event == @events[from] or draft.has(event) }
+  prove every event in draft { event == draft[to] or @events.has(event) }
   @events = @with_rows_assigned(draft, to)
 }
 
 fn Diagram.with_rows_assigned(self, draft: [Event], edited: Size) -> List<Event> {
   proved require rows.is_draft(draft, edited)
-  claim if succeeds { arrows_point_down(result) and ids_differ(result) }
+  proved require arrows_are_whole(draft)
+  claim if succeeds {
+    arrows_point_down(result) and ids_differ(result) and arrows_are_whole(result)
+  }
+
   claim if succeeds {
     every event in result { draft.has(event) }
   }

@@ -42,3 +42,9 @@ pub spec fn ids_differ(events: [Event]) -> Bool {
     every b in 0..a { events[a].id != events[b].id }
   }
 }
+
+pub spec fn arrows_are_whole(events: [Event]) -> Bool {
+  every event in events {
+    event.kind is :step or any other in events { are_one_arrow(event, other) }
+  }
+}
