@@ -2,13 +2,15 @@
 import ./protocol
 import ./queries
 import ./state { State }
+import ./views
 
 // Returns the reply that a client would get, without its last line break.
 pub fn run(edit state: State, line: Str) -> Text {
   reply = {
     match protocol.parse(line) {
       :change(change) => state.apply(change, line)
-      :ask(query) => queries.answer(state, query)
+      :ask(query) => queries.answer(state.diagram, query)
+      :show(view) => "{view.name} {state.version}\n{views.render(state.diagram, view)}"
       :watch(_) | :quit => "ok"
     }
   } catch refusal {

@@ -7,7 +7,7 @@ import system
 import tasks
 import server/listener
 import server/saved_state
-import ./mirror { Updates }
+import ./mirror { Renderings }
 import ./state { database }
 import ./talk
 
@@ -32,7 +32,7 @@ fn main() {
   system.private_file_modes()  // so that this machine's other users can't read what it saves
   options = cli.read<Options>("diagram")
   folder: Path = options.data?.path() else "data"
-  with saved_state.Store = database.open_in(folder), Updates = mirror.Cache.new() {
+  with saved_state.Store = database.open_in(folder), Renderings = mirror.Cache.new() {
     database.upkeep().run(() => serve(options.listen))
   }
 }

@@ -145,6 +145,17 @@ test "a watcher sees a race appear and go, until it stops watching" {
   })
 }
 
+test "a view that's asked for is the one that watchers get, and is never stale" {
+  with_server(() => {
+    for name in ["ann", "bob"] { join(name) }
+    expect send("ann", "service web\nlayout") == "ok\nlayout 1\nservice web\nend\n"
+    expect send("bob", "watch layout") == "ok\nupdate layout 1 ann: service web\nservice web\nend\n"
+    expect send("ann", "races") == "races 1\nend\n"
+    expect send("ann", "drop web\nlayout\nraces") == "ok\nlayout 2\nend\nraces 2\nend\n"
+    expect receive("bob") == "update layout 2 ann: drop web\nend\n"
+  })
+}
+
 test "an update doesn't lose a line that has partly arrived" {
   with_server(() => {
     _ = send("ann", "join ann races")

@@ -1,31 +1,30 @@
-// The updates that watchers are sent. Each is rendered once, however many are watching.
+// The views that clients are sent. Each is rendered once, however many watch it or ask for it.
 import ./protocol { View }
-import ./state { State }
+import ./state { database }
 import ./views
 
-data Update { version: Int, text: Frozen<Text> }
+pub data Rendering { version: Int, last_edit: Text, lines: Text }
 
-pub type Cache { newest: Map<View, Update> = Map() }
+pub type Cache { newest: Map<View, Frozen<Rendering>> = Map() }
 
-pub shared port Updates = Cache { get, put }
+pub shared port Renderings = Cache { get, put }
 
 pub fn Cache.new() -> Cache { Cache {} }
 
-fn Cache.get(self, view: View, version: Int) -> Frozen<Text>? {
+fn Cache.get(self, view: View, version: Int) -> Frozen<Rendering>? {
   cached = try @newest.get(view)
-  if cached.version == version { cached.text } else { none }
+  if cached.version == version { cached } else { none }
 }
 
-fn Cache.put(edit self, view: View, version: Int, text: Frozen<Text>) {
-  @newest[view] = Update { version, text }
-}
+fn Cache.put(edit self, view: View, rendering: Frozen<Rendering>) { @newest[view] = rendering }
 
-// `state` has to be a saved one, since only then does its version say what's in it.
-pub fn update(state: State, view: View) -> Frozen<Text> {
-  if Updates.get(view, state.version) is some(text) { return text }
+// Shows the state that's on disk. An unsaved one could be rolled back, and its version used again.
+pub fn newest(view: View) -> Frozen<Rendering> {
+  state = database.state()
+  if Renderings.get(view, state.version) is some(cached) { return cached }
 
-  heading = "update {view.name} {state.version} {state.last_edit}".trim_end()
-  text = Frozen.of("{heading}\n{views.render(state.diagram, view)}")
-  Updates.put(view, state.version, text)
-  text
+  lines = views.render(state.diagram, view)
+  rendering = Frozen.of(Rendering { version: state.version, last_edit: state.last_edit, lines })
+  Renderings.put(view, rendering)
+  rendering
 }

@@ -4,8 +4,8 @@ import ./event { EventId }
 import ./names { Label, Name }
 import ./refusal { Refusal }
 
-pub type Request = change(Edit) | ask(Query) | watch(View?) | quit
-pub type Query = why(EventId, EventId) | show(View) | help
+pub type Request = change(Edit) | ask(Query) | show(View) | watch(View?) | quit
+pub type Query = why(EventId, EventId) | help
 pub type View = picture | layout | races
 
 // `view` is what the engineer is sent after each edit.
@@ -64,7 +64,7 @@ pub fn parse(line: Str) -> Request fails Refusal {
     ["write", id, _, ..] => :change(:mark(parse_id(id), :write, words[2..].map(parse_name)))
     ["clear", id, name] => :change(:clear(parse_id(id), parse_name(name)))
     ["why", one, other] => :ask(:why(parse_id(one), parse_id(other)))
-    [word] if View.from_name(word) is some(view) => :ask(:show(view))
+    [word] if View.from_name(word) is some(view) => :show(view)
     ["watch", view] => :watch(parse_watched(view))
     ["help"] => :ask(:help)
     ["quit"] => :quit

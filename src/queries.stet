@@ -1,4 +1,4 @@
-// Answers the requests that change nothing.
+// Answers the questions that don't need a whole view.
 import unicode
 import ./diagram { Diagram }
 import ./event { EventId }
@@ -6,13 +6,10 @@ import ./order
 import ./protocol { Command, Query }
 import ./races
 import ./refusal { Refusal }
-import ./state { State }
-import ./views
 
-pub fn answer(state: State, query: Query) -> Text fails Refusal {
+pub fn answer(diagram: Diagram, query: Query) -> Text fails Refusal {
   match query {
-    :why(one, other) => why(state.diagram, one, other)
-    :show(view) => "{view.name} {state.version}\n{views.render(state.diagram, view)}"
+    :why(one, other) => why(diagram, one, other)
     :help => help()
   }
 }

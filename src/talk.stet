@@ -38,8 +38,9 @@ pub fn handle_connection(edit connection: listener.Connection) {
   while not session.has_quit {
     session.send_update(edit connection)
     line = session.next_line(edit connection) else continue
-    reply = session.respond(line) catch refusal { error_line(refusal) }
-    connection.send(reply)
+    session.respond(edit connection, line) catch Refusal(refusal) {
+      connection.send(error_line(refusal))
+    }
   }
 }
 
@@ -47,11 +48,13 @@ pub fn handle_connection(edit connection: listener.Connection) {
 // outbox.
 fn Session.send_update(edit self, edit connection: listener.Connection) {
   view = @view else return
-  state = database.state()
-  if @shown == state.version { return }
+  rendering = mirror.newest(view)
+  if @shown == rendering.version { return }
 
-  @shown = state.version
-  connection.send(mirror.update(state, view).value)
+  @shown = rendering.version
+  heading = "update {view.name} {rendering.version} {rendering.last_edit}"
+  connection.send("{heading.trim_end()}\n")
+  connection.send(rendering.lines)
 }
 
 // Waits for the client's next line. Returns none if an update is due first.
@@ -68,20 +71,27 @@ fn Session.next_line(self, edit connection: listener.Connection) -> List<u8>? {
   connection.read_line_or(max_line_size, news.key, () => news.is_due())
 }
 
-fn Session.respond(edit self, line: [u8]) -> Text fails Refusal {
+fn Session.respond(edit self, edit connection: listener.Connection, line: [u8]) {
   text = protocol.to_text(line)
-  if text.is_empty() { return "" }
+  if text.is_empty() { return }
   match protocol.parse(text) {
-    :change(change) => return save(change, "{@name}: {text}")
-    :ask(query) => return queries.answer(database.state(), query)
+    :change(change) => connection.send(save(change, "{@name}: {text}"))
+    :ask(query) => connection.send(queries.answer(database.state().diagram, query))
+    :show(view) => {
+      rendering = mirror.newest(view)
+      connection.send("{view.name} {rendering.version}\n")
+      connection.send(rendering.lines)
+    }
     :watch(view) => {
       @view = view
       @shown = none
+      connection.send("ok\n")
     }
-    :quit => @has_quit = true
+    :quit => {
+      @has_quit = true
+      connection.send("ok\n")
+    }
   }
-
-  "ok\n"
 }
 
 fn save(change: Edit, description: Str) -> Text fails Refusal {
