@@ -11,6 +11,7 @@ data Model {
   arrows: Set<(Int, Int)> = Set(),
   reads: Set<(Int, Text)> = Set(),
   writes: Set<(Int, Text)> = Set(),
+  labels: Map<Int, Text> = Map(),
   next_id: Int = 1,
 }
 
@@ -50,6 +51,20 @@ fn Model.contested(self, a: Int, b: Int) -> List<Text> {
   })
 }
 
+// Each race's IDs, with the smaller first, and its data.
+fn Model.races(self) -> List<(Int, Int, List<Text>)> {
+  order = @order()
+  var races = List<(Int, Int, List<Text>)>()
+  for a in @ids() {
+    for b in @ids() {
+      if a >= b or order.has((a, b)) or order.has((b, a)) { continue }
+      if not @contested(a, b).is_empty() { races.push((a, b, @contested(a, b))) }
+    }
+  }
+
+  races.sorted()
+}
+
 fn Model.take_off_line(edit self, id: Int) {
   for edit line in @lines { line.retain(other => other != id) }
 }
@@ -76,7 +91,7 @@ fn Model.random_spot(self, edit rng: random.Rng) -> Spot {
 fn Model.random_edit(edit self, edit rng: random.Rng) -> Text {
   id = rng.choice(@ids()) else return @add_arrow(edit rng)
   name = data_names[rng.below(data_names.size)]
-  match rng.below(13) {
+  match rng.below(14) {
     0..=2 => @add_arrow(edit rng)
     3 => {
       spot = @random_spot(edit rng)
@@ -109,9 +124,13 @@ fn Model.random_edit(edit self, edit rng: random.Rng) -> Text {
       @reads.add((id, name))
       "read {id} {name}"
     }
-    else => {
+    11..=12 => {
       @writes.add((id, name))
       "write {id} {name}"
+    }
+    else => {
+      @labels[id] = "about {name}"
+      "label {id} about {name}"
     }
   }
 }
@@ -133,6 +152,7 @@ fn number(word: Str) -> Int { word.to_int() else panic("not a number: {word}") }
 fn expect_same_layout(model: Model, layout: Str) {
   var lines = List.filled(services.size, List<Int>()), rows = Map<Int, Int>()
   var arrows = Set<(Int, Int)>(), races = List<(Int, Int, List<Text>)>()
+  var reads = Set<(Int, Text)>(), writes = Set<(Int, Text)>()
   for line in layout.lines() {
     words = line.words().list()
     match words[..] {
@@ -140,7 +160,10 @@ fn expect_same_layout(model: Model, layout: Str) {
         lines[services.find(service) else panic("no such service")].push(number(id))
         expect number(row) == rows.size + 1
         rows[number(id)] = number(row)
+        expect words[5..].join(" ") == (model.labels.get(number(id)) else "")
       }
+      ["reads", id, ..] => reads.extend(words[2..].map(name => (number(id), "{name}")))
+      ["writes", id, ..] => writes.extend(words[2..].map(name => (number(id), "{name}")))
       ["arrow", send, receive] => {
         expect rows.get(number(send)) is some(top)
           and rows.get(number(receive)) is some(bottom)
@@ -157,17 +180,35 @@ fn expect_same_layout(model: Model, layout: Str) {
 
   expect lines == model.lines
   expect arrows == model.arrows
+  expect reads == Set.of(model.reads.keys().filter(((id, _)) => rows.has(id)))
+  expect writes == Set.of(model.writes.keys().filter(((id, _)) => rows.has(id)))
+  expect races.sorted() == model.races()
+}
 
-  order = model.order()
-  var expected = List<(Int, Int, List<Text>)>()
-  for a in model.ids() {
-    for b in model.ids() {
-      if a >= b or order.has((a, b)) or order.has((b, a)) { continue }
-      if not model.contested(a, b).is_empty() { expected.push((a, b, model.contested(a, b))) }
+// Reads the picture as a person would, looking down from each service's name for its events.
+fn expect_same_picture(model: Model, picture: Str) {
+  lines = picture.lines()
+  (heading, rows) = (lines[1], lines[2..2 + model.ids().size])
+  races = model.races()
+  for column, service in services {
+    x = heading.find_bytes(service) else panic("a service has no heading")
+    var ids = List<Int>()
+    for row in rows {
+      mark = row.char_list()[x]
+      if mark is not '●' | '✗' { continue }
+
+      id = number(row.trim().cut(' ').0)
+      ids.push(id)
+      expect (mark == '✗') == races.any(((a, b, _)) => a == id or b == id)
     }
+
+    expect ids == model.lines[column]
   }
 
-  expect races.sorted() == expected.sorted()
+  expect lines.count(line => line.starts_with("✗ ")) == races.size
+  for (a, b, _) in races {
+    expect picture.contains("✗ {a} and {b} race") or picture.contains("✗ {b} and {a} race")
+  }
 }
 
 fn expect_right_reason(model: Model, a: Int, b: Int, reply: Str) {
@@ -191,7 +232,7 @@ test "random edits agree with the model" {
   for seed in 0..100 {
     var rng = random.new(seed), model = Model {}
     var state = drawn("service a; service b; service c; service d")
-    for _ in 0..50 {
+    for _ in 0..55 {
       var edited = copy model
       reply = run(edit state, edited.random_edit(edit rng))
       if edited.order().any(((a, b)) => a == b) {
@@ -203,6 +244,7 @@ test "random edits agree with the model" {
       }
 
       expect_same_layout(model, run(edit state, "layout"))
+      expect_same_picture(model, run(edit state, "picture"))
       if rng.choice(model.ids()) is some(a) and rng.choice(model.ids()) is some(b) and a != b {
         expect_right_reason(model, a, b, run(edit state, "why {a} {b}"))
       }
