@@ -32,6 +32,9 @@ pub fn Event.arrow(self) -> Int {
 }
 
 pub fn is_arrow(from: Event, to: Event) -> Bool {
+  // The claims about order use this too, so it's tied here to the IDs that clients are given.
+  claim result == (from.kind is :send and to.kind is :receive and Int(to.id) == Int(from.id) + 1)
+
   from.kind is :send and to.kind is :receive and from.arrow() == to.arrow()
 }
 

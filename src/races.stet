@@ -66,6 +66,18 @@ pub fn find(events: [Event]) -> List<Race> {
   races
 }
 
+// **No false comfort.** If one event writes what another uses, engineers get either a warning or
+// the chain that makes it safe, and never both.
+pub proof fn is_flagged_or_explained(events: [Event], writer: Size, user: Size, name: Name) {
+  require arrows_point_down(events), writer < events.size, user < events.size, writer != user
+  require events[writer].writes.has(name)
+  require events[user].reads.has(name) or events[user].writes.has(name)
+  claim find(events).has(Race { upper: min(writer, user), lower: max(writer, user) })
+    == (order.chain(events, min(writer, user), max(writer, user)) is none)
+
+  chains.chains_go_down(events, max(writer, user), min(writer, user))
+}
+
 // It has every race whose upper event is above `end`.
 pub spec fn lists_all(events: [Event], races: [Race], end: Size) -> Bool {
   every upper in 0..end {
