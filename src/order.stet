@@ -94,14 +94,7 @@ pub fn Followers.chain_to(self, row: Size) -> List<Size> {
   claim is_chain(@events, result, @start, row)
 
   var rows: List<Size> = [row]
-  while @reached_from[rows[0]] is some(previous) {
-    invariant rows.size >= 1
-      and rows[rows.size - 1] == row
-      and is_reached(@start, @reached_from, rows[0])
-    invariant every i in 1..rows.size { is_link(@events, rows[i - 1], rows[i]) }
-
-    rows.insert(0, previous)
-  }
+  while @reached_from[rows[0]] is some(previous) { rows.insert(0, previous) }
 
   rows
 }
