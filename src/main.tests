@@ -60,6 +60,29 @@ test "a line that's too long ends the session" {
   })
 }
 
+test "a client that never joins, or never finishes a line, is closed" {
+  with_server(() => {
+    expect receive("silent") == ""
+    _ = send("ann", "join ann {each("off", "picture")}")
+    _ = write_bytes("ann", "service ", 1s)
+    wait(31s)
+    expect receive("ann") == "bye you took too long\n" and receive("silent") == ""
+    wait(30s)
+    expect receive("silent") == "bye you took too long\n"
+  })
+}
+
+test "an edit that's cut off when its connection closes isn't run" {
+  with_server(() => {
+    _ = send("ann", "join ann {each("off", "picture")}")
+    _ = write_bytes("ann", "service car", 1s)
+    scenarios.close("ann")
+    wait(1s)
+    join("bob")
+    expect send("bob", "layout") == "layout 0\nend\n"
+  })
+}
+
 test "an engineer may stay silent, and is told when the server stops" {
   with_server(() => {
     join("ann")
