@@ -14,3 +14,16 @@
 5. An edit does what I asked and nothing else. Assigning rows never reorders a service's line, and a refused edit changes nothing.
 6. Everyone who is watching ends up seeing the same diagram, and it never goes back to an older one.
 7. An edit that I was told is `ok` is still there after a crash.
+
+## Other rules
+- Edits take effect one at a time, in the order that the server gets to them. Of two that together make a cycle, the later is refused.
+- An ID is never used again, so an edit that names an event that someone has just removed is refused.
+- Each event has a row to itself. If an arrow would point up, its receive is lowered to just below its send, along with what has to follow it.
+- A service may send to itself. If both ends name the same gap, the send is first.
+- Either end of an arrow may read and write, like a step. An arrow's label belongs to its send.
+- Names are put in lower case, so `Stock` and `stock` are the same data. Two engineers may join under one name.
+- A pair that races is listed once, with the higher event first and all the data that it races on.
+- `why` takes its events in either order. Its chain may not be the shortest.
+- A line has to be UTF-8, with no control characters, not even tabs. After joining, a blank line gets no reply. A run of spaces in a label becomes one.
+- A watcher is sent its view as soon as it starts watching. If it falls behind, it skips to the newest version.
+- A connection is closed if it doesn't begin with `join` within a minute, sends a line that's too long, stalls for 30 seconds partway through one, or leaves the server unable to send for a minute. An engineer who has joined may stay silent for any time.
