@@ -3,10 +3,11 @@
 import random
 import ./helpers { drawn, run }
 
-const services: List<Text> = ["a", "b", "c", "d"]
+const service_names: List<Text> = ["a", "b", "c", "d", "before", "7", "a-very-long-name"]
 const data_names: List<Text> = ["x", "y"]
 
 data Model {
+  services: List<Text> = ["a", "b", "c", "d"],           // from left to right
   lines: List<List<Int>> = List.filled(4, List<Int>()),  // each service's events, from the top
   arrows: Set<(Int, Int)> = Set(),
   reads: Set<(Int, Text)> = Set(),
@@ -73,7 +74,7 @@ data Spot { line: Int, index: Int, word: Text }
 
 // Picks a gap in a line, and one of the ways to name it.
 fn Model.random_spot(self, edit rng: random.Rng) -> Spot {
-  line = rng.below(services.size)
+  line = rng.below(@services.size)
   ids = @lines[line]
   index = rng.below(ids.size + 1)
   word = if index > 0 and rng.below(2) == 0 {
@@ -81,14 +82,98 @@ fn Model.random_spot(self, edit rng: random.Rng) -> Spot {
   } else if index < ids.size {
     "before:{ids[index]}"
   } else {
-    services[line]
+    @services[line]
   }
 
   Spot { line, index, word }
 }
 
-// Makes a random edit, even if that makes a cycle, and returns its command.
-fn Model.random_edit(edit self, edit rng: random.Rng) -> Text {
+// A command, and the reply that it should get unless it makes a cycle.
+data Exchange { command: Text, reply: Text = "ok" }
+
+// Makes a random edit, even if that makes a cycle.
+fn Model.random_edit(edit self, edit rng: random.Rng) -> Exchange {
+  if @services.is_empty() { return @add_service(edit rng) }
+  match rng.below(12) {
+    0 => @add_service(edit rng)
+    1 => @drop_service(edit rng)
+    2 => @stale_edit(edit rng)
+    else => @edit_events(edit rng)
+  }
+}
+
+fn random_service(edit rng: random.Rng) -> Text { service_names[rng.below(service_names.size)] }
+
+fn no_service(command: Str, name: Str) -> Exchange {
+  Exchange { command, reply: "error missing there's no service {name}" }
+}
+
+fn Model.add_service(edit self, edit rng: random.Rng) -> Exchange {
+  name = random_service(edit rng)
+  neighbor = random_service(edit rng)
+  is_last = rng.below(2) == 0
+  command = if is_last { "service {name}" } else { "service {name} before {neighbor}" }
+  if @services.has(name) {
+    return Exchange { command, reply: "error exists there's already a service {name}" }
+  }
+
+  var column = @services.size
+  if not is_last {
+    column = @services.find(neighbor) else return no_service(command, neighbor)
+  }
+
+  @services.insert(column, name)
+  @lines.insert(column, [])
+  Exchange { command }
+}
+
+fn Model.drop_service(edit self, edit rng: random.Rng) -> Exchange {
+  name = random_service(edit rng)
+  command = "drop {name}"
+  column = @services.find(name) else return no_service(command, name)
+  if not @lines[column].is_empty() {
+    return Exchange { command, reply: "error busy {name} still has events" }
+  }
+
+  @services.remove(column)
+  @lines.remove(column)
+  Exchange { command }
+}
+
+// An edit that names a service or an event that has been removed, or was never there.
+fn Model.stale_edit(self, edit rng: random.Rng) -> Exchange {
+  service = random_service(edit rng)
+  if not @services.has(service) { return no_service(@command_at(service, edit rng), service) }
+
+  gone = List.filled_by(@next_id + 1, id => id).filter(id => not @ids().has(id))
+  id = gone[rng.below(gone.size)]
+  command = match rng.below(8) {
+    0 => "move {id} {@random_spot(edit rng).word}"
+    1 => "remove {id}"
+    2 => "label {id} late"
+    3 => "read {id} x"
+    4 => "write {id} x"
+    5 => "clear {id} x"
+    6 => @command_at("before:{id}", edit rng)
+    else => @command_at("after:{id}", edit rng)
+  }
+
+  Exchange { command, reply: "error missing there's no event {id}" }
+}
+
+// A command that has this place, and whose other arguments are in the diagram.
+fn Model.command_at(self, place: Str, edit rng: random.Rng) -> Text {
+  other = @random_spot(edit rng).word
+  moved = rng.choice(@ids())
+  match rng.below(4) {
+    0 => "arrow {place} {other}"
+    1 => "arrow {other} {place}"
+    2 if moved is some(id) => "move {id} {place}"
+    else => "step {place}"
+  }
+}
+
+fn Model.edit_events(edit self, edit rng: random.Rng) -> Exchange {
   id = rng.choice(@ids()) else return @add_arrow(edit rng)
   name = data_names[rng.below(data_names.size)]
   match rng.below(14) {
@@ -96,14 +181,15 @@ fn Model.random_edit(edit self, edit rng: random.Rng) -> Text {
     3 => {
       spot = @random_spot(edit rng)
       @lines[spot.line].insert(spot.index, @next_id)
+      @labels[@next_id] = "use {name}"
       @next_id += 1
-      "step {spot.word}"
+      Exchange { command: "step {spot.word} use {name}", reply: "ok {@next_id - 1}" }
     }
     4..=6 => {
       @take_off_line(id)
       spot = @random_spot(edit rng)
       @lines[spot.line].insert(spot.index, id)
-      "move {id} {spot.word}"
+      Exchange { command: "move {id} {spot.word}" }
     }
     7 => {
       @take_off_line(id)
@@ -113,29 +199,29 @@ fn Model.random_edit(edit self, edit rng: random.Rng) -> Text {
         @arrows.swap_remove((send, receive))
       }
 
-      "remove {id}"
+      Exchange { command: "remove {id}" }
     }
     8 if @reads.has((id, name)) or @writes.has((id, name)) => {
       @reads.swap_remove((id, name))
       @writes.swap_remove((id, name))
-      "clear {id} {name}"
+      Exchange { command: "clear {id} {name}" }
     }
     8..=10 => {
       @reads.add((id, name))
-      "read {id} {name}"
+      Exchange { command: "read {id} {name}" }
     }
     11..=12 => {
       @writes.add((id, name))
-      "write {id} {name}"
+      Exchange { command: "write {id} {name}" }
     }
     else => {
       @labels[id] = "about {name}"
-      "label {id} about {name}"
+      Exchange { command: "label {id} about {name}" }
     }
   }
 }
 
-fn Model.add_arrow(edit self, edit rng: random.Rng) -> Text {
+fn Model.add_arrow(edit self, edit rng: random.Rng) -> Exchange {
   from = @random_spot(edit rng)
   to = @random_spot(edit rng)
   (send, receive) = (@next_id, @next_id + 1)
@@ -143,19 +229,24 @@ fn Model.add_arrow(edit self, edit rng: random.Rng) -> Text {
   shift = if to.line == from.line and to.index >= from.index { 1 } else { 0 }
   @lines[to.line].insert(to.index + shift, receive)
   @arrows.add((send, receive))
+  @labels[send] = "call"
   @next_id += 2
-  "arrow {from.word} {to.word}"
+  Exchange { command: "arrow {from.word} {to.word} call", reply: "ok {send} {receive}" }
 }
 
 fn number(word: Str) -> Int { word.to_int() else panic("not a number: {word}") }
 
 fn expect_same_layout(model: Model, layout: Str) {
-  var lines = List.filled(services.size, List<Int>()), rows = Map<Int, Int>()
+  var services = List<Text>(), lines = List<List<Int>>(), rows = Map<Int, Int>()
   var arrows = Set<(Int, Int)>(), races = List<(Int, Int, List<Text>)>()
   var reads = Set<(Int, Text)>(), writes = Set<(Int, Text)>()
   for line in layout.lines() {
     words = line.words().list()
     match words[..] {
+      ["service", name] => {
+        services.push(name)
+        lines.push([])
+      }
       ["event", id, row, service, ..] => {
         lines[services.find(service) else panic("no such service")].push(number(id))
         expect number(row) == rows.size + 1
@@ -178,6 +269,7 @@ fn expect_same_layout(model: Model, layout: Str) {
     }
   }
 
+  expect services == model.services
   expect lines == model.lines
   expect arrows == model.arrows
   expect reads == Set.of(model.reads.keys().filter(((id, _)) => rows.has(id)))
@@ -188,10 +280,16 @@ fn expect_same_layout(model: Model, layout: Str) {
 // Reads the picture as a person would, looking down from each service's name for its events.
 fn expect_same_picture(model: Model, picture: Str) {
   lines = picture.lines()
+  if model.services.is_empty() {
+    expect lines[1..] == ["(no services yet)", "end"]
+    return
+  }
+
   (heading, rows) = (lines[1], lines[2..2 + model.ids().size])
   races = model.races()
-  for column, service in services {
-    x = heading.find_bytes(service) else panic("a service has no heading")
+  expect heading.words().list().join(" ") == model.services.join(" ")
+  for column, service in model.services {
+    x = " {heading} ".find_bytes(" {service} ") else panic("a service has no heading")
     var ids = List<Int>()
     for row in rows {
       mark = row.char_list()[x]
@@ -227,19 +325,31 @@ fn expect_right_reason(model: Model, a: Int, b: Int, reply: Str) {
   for i in 1..ids.size { expect links.has((ids[i - 1], ids[i])) }
 }
 
+// The command's first word, and then "ok" or the error's code.
+fn kind_of(command: Str, reply: Str) -> Text {
+  "{command.cut(' ').0} {reply.trim_prefix("error ").cut(' ').0}"
+}
+
+const kinds_to_reach: List<Text> = [
+  "service ok", "service exists", "service missing", "drop ok", "drop busy", "drop missing",
+  "step missing", "arrow missing", "arrow cycle", "move missing", "move cycle", "remove missing",
+  "label missing", "read missing", "write missing", "clear missing", "clear ok",
+]
+
 test "random edits agree with the model" {
-  var refusals = 0, rounds_with_races = 0
+  var seen = Map<Text, Int>(), rounds_with_races = 0
   for seed in 0..100 {
     var rng = random.new(seed), model = Model {}
     var state = drawn("service a; service b; service c; service d")
-    for _ in 0..55 {
+    for _ in 0..85 {
       var edited = copy model
-      reply = run(edit state, edited.random_edit(edit rng))
+      exchange = edited.random_edit(edit rng)
+      reply = run(edit state, exchange.command)
+      seen.increment(kind_of(exchange.command, reply))
       if edited.order().any(((a, b)) => a == b) {
         expect reply.starts_with("error cycle")
-        refusals += 1
       } else {
-        expect reply.starts_with("ok")
+        expect reply == exchange.reply
         model = edited
       }
 
@@ -254,5 +364,7 @@ test "random edits agree with the model" {
   }
 
   // The edits do reach the cases that matter.
-  expect refusals > 300 and rounds_with_races > 30
+  expect (seen.get("arrow cycle") else 0) + (seen.get("move cycle") else 0) > 300
+  expect rounds_with_races > 30
+  for kind in kinds_to_reach { expect (seen.get(kind) else 0) >= 20 }
 }
