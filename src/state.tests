@@ -175,7 +175,8 @@ fn Model.command_at(self, place: Str, edit rng: random.Rng) -> Text {
 
 fn Model.edit_events(edit self, edit rng: random.Rng) -> Exchange {
   id = rng.choice(@ids()) else return @add_arrow(edit rng)
-  name = data_names[rng.below(data_names.size)]
+  names = List.filled_by(1 + rng.below(2), _ => data_names[rng.below(data_names.size)])
+  name = names[0]
   match rng.below(14) {
     0..=2 => @add_arrow(edit rng)
     3 => {
@@ -207,12 +208,12 @@ fn Model.edit_events(edit self, edit rng: random.Rng) -> Exchange {
       Exchange { command: "clear {id} {name}" }
     }
     8..=10 => {
-      @reads.add((id, name))
-      Exchange { command: "read {id} {name}" }
+      for marked in names { @reads.add((id, marked)) }
+      Exchange { command: "read {id} {names.join(" ")}" }
     }
     11..=12 => {
-      @writes.add((id, name))
-      Exchange { command: "write {id} {name}" }
+      for marked in names { @writes.add((id, marked)) }
+      Exchange { command: "write {id} {names.join(" ")}" }
     }
     else => {
       @labels[id] = "about {name}"
@@ -239,7 +240,7 @@ fn number(word: Str) -> Int { word.to_int() else panic("not a number: {word}") }
 fn expect_same_layout(model: Model, layout: Str) {
   var services = List<Text>(), lines = List<List<Int>>(), rows = Map<Int, Int>()
   var arrows = Set<(Int, Int)>(), races = List<(Int, Int, List<Text>)>()
-  var reads = Set<(Int, Text)>(), writes = Set<(Int, Text)>()
+  var reads = List<(Int, Text)>(), writes = List<(Int, Text)>()
   for line in layout.lines() {
     words = line.words().list()
     match words[..] {
@@ -263,6 +264,7 @@ fn expect_same_layout(model: Model, layout: Str) {
       }
       ["race", one, other, ..] => {
         (a, b) = (number(one), number(other))
+        expect rows.get(a) is some(top) and rows.get(b) is some(bottom) and top < bottom
         races.push((min(a, b), max(a, b), words[3..].map(name => "{name}").sorted()))
       }
       else => {}
@@ -272,8 +274,8 @@ fn expect_same_layout(model: Model, layout: Str) {
   expect services == model.services
   expect lines == model.lines
   expect arrows == model.arrows
-  expect reads == Set.of(model.reads.keys().filter(((id, _)) => rows.has(id)))
-  expect writes == Set.of(model.writes.keys().filter(((id, _)) => rows.has(id)))
+  expect reads.sorted() == model.reads.keys().filter(((id, _)) => rows.has(id)).sorted()
+  expect writes.sorted() == model.writes.keys().filter(((id, _)) => rows.has(id)).sorted()
   expect races.sorted() == model.races()
 }
 
@@ -303,26 +305,77 @@ fn expect_same_picture(model: Model, picture: Str) {
     expect ids == model.lines[column]
   }
 
-  expect lines.count(line => line.starts_with("✗ ")) == races.size
-  for (a, b, _) in races {
-    expect picture.contains("✗ {a} and {b} race") or picture.contains("✗ {b} and {a} race")
+  listed = lines[2 + rows.size..lines.size - 1]
+  if races.is_empty() {
+    expect listed == ["no races"]
+  } else {
+    expect listed.map(line => listed_race(line)).sorted() == races
   }
+}
+
+// Reads a line such as "✗ 2 and 4 race on x, y".
+fn listed_race(line: Str) -> (Int, Int, List<Text>) {
+  (pair, names) = line.cut_text(" race on ")
+  ["✗", one, "and", other] = pair.words().list()[..] else panic("not a race: {line}")
+  (a, b) = (number(one), number(other))
+  (min(a, b), max(a, b), sorted_names(names else "", ", "))
+}
+
+fn sorted_names(text: Str, separator: Str) -> List<Text> {
+  text.split_text(separator).map(name => "{name}").sorted()
+}
+
+// Returns the IDs on a chain such as "1@a -> 2@b", each of whose links has to be in the model.
+fn expect_real_chain(model: Model, chain: Str) -> List<Int> {
+  var ids = List<Int>()
+  for tag in chain.split_text(" -> ") {
+    (id, service) = tag.cut('@')
+    expect model.services.find(service else "") is some(line) and model.lines[line].has(number(id))
+    ids.push(number(id))
+  }
+
+  expect ids.size >= 2
+  links = model.links()
+  for i in 1..ids.size { expect links.has((ids[i - 1], ids[i])) }
+  ids
+}
+
+// `edited` has had the edit that was refused.
+fn expect_real_cycle(edited: Model, command: Str, reply: Str) {
+  var chain: Text = reply.strip_prefix("error cycle an event would come before itself: ")
+    else panic("a cycle got this reply: {reply}")
+
+  // A refused arrow has no IDs. Its chain starts at the receive, and ends with the arrow itself.
+  if command.starts_with("arrow ") {
+    (send, receive) = (edited.next_id - 2, edited.next_id - 1)
+    ["", start, sender, receiver] =
+      chain.split_text("new@").list()[..] else panic("the new arrow isn't in {chain}")
+    chain = "{receive}@{start}{send}@{sender}{receive}@{receiver}"
+  }
+
+  ids = expect_real_chain(edited, chain)
+  expect ids.first() == ids.last()
 }
 
 fn expect_right_reason(model: Model, a: Int, b: Int, reply: Str) {
   order = model.order()
   chain = reply.strip_prefix("ok ordered ") else {
     expect not order.has((a, b)) and not order.has((b, a))
-    expect reply.starts_with(
-      if model.contested(a, b).is_empty() { "ok unordered" } else { "ok race" }
-    )
+    if reply.strip_prefix("ok race ") is some(names) {
+      expect sorted_names(names, " ") == model.contested(a, b)
+    } else {
+      expect reply == "ok unordered" and model.contested(a, b).is_empty()
+    }
+
     return
   }
 
-  ids = chain.split_text(" -> ").map(tag => number(tag.cut('@').0))
+  ids = expect_real_chain(model, chain)
   expect [ids[0], ids[ids.size - 1]].sorted() == [a, b].sorted()
-  links = model.links()
-  for i in 1..ids.size { expect links.has((ids[i - 1], ids[i])) }
+}
+
+fn race_lines(view: Str) -> Text {
+  view.lines().filter(line => line.starts_with("race ")).join("\n")
 }
 
 // The command's first word, and then "ok" or the error's code.
@@ -334,6 +387,7 @@ const kinds_to_reach: List<Text> = [
   "service ok", "service exists", "service missing", "drop ok", "drop busy", "drop missing",
   "step missing", "arrow missing", "arrow cycle", "move missing", "move cycle", "remove missing",
   "label missing", "read missing", "write missing", "clear missing", "clear ok",
+  "race on x", "race on y", "race on x y",
 ]
 
 test "random edits agree with the model" {
@@ -347,7 +401,7 @@ test "random edits agree with the model" {
       reply = run(edit state, exchange.command)
       seen.increment(kind_of(exchange.command, reply))
       if edited.order().any(((a, b)) => a == b) {
-        expect reply.starts_with("error cycle")
+        expect_real_cycle(edited, exchange.command, reply)
       } else {
         expect reply == exchange.reply
         model = edited
@@ -360,7 +414,15 @@ test "random edits agree with the model" {
       }
     }
 
-    if run(edit state, "races").contains("race ") { rounds_with_races += 1 }
+    // A random pair seldom races, so ask about each pair that does.
+    for (a, b, names) in model.races() {
+      expect_right_reason(model, a, b, run(edit state, "why {a} {b}"))
+      seen.increment("race on {names.join(" ")}")
+    }
+
+    flagged = race_lines(run(edit state, "races"))
+    expect flagged == race_lines(run(edit state, "layout"))
+    if not flagged.is_empty() { rounds_with_races += 1 }
   }
 
   // The edits do reach the cases that matter.
