@@ -2,6 +2,7 @@
 // has no rows, and calls none of the real code.
 import random
 import ./helpers { drawn, run }
+import ./tracing { follow_arrows, read_row }
 
 const service_names: List<Text> = ["a", "b", "c", "d", "before", "7", "a-very-long-name"]
 const data_names: List<Text> = ["x", "y"]
@@ -287,23 +288,22 @@ fn expect_same_picture(model: Model, picture: Str) {
     return
   }
 
-  (heading, rows) = (lines[1], lines[2..2 + model.ids().size])
+  heading = lines[1]
+  rows = lines[2..2 + model.ids().size].map(line => read_row(line))
   races = model.races()
   expect heading.words().list().join(" ") == model.services.join(" ")
   for column, service in model.services {
     x = " {heading} ".find_bytes(" {service} ") else panic("a service has no heading")
-    var ids = List<Int>()
-    for row in rows {
-      mark = row.char_list()[x]
-      if mark is not '●' | '✗' { continue }
-
-      id = number(row.trim().cut(' ').0)
-      ids.push(id)
-      expect (mark == '✗') == races.any(((a, b, _)) => a == id or b == id)
-    }
-
-    expect ids == model.lines[column]
+    expect rows.filter(row => row.dot == x).map(row => row.id) == model.lines[column]
   }
+
+  for row in rows {
+    is_racing = races.any(((a, b, _)) => a == row.id or b == row.id)
+    expect (row.cells[row.dot] == '✗') == is_racing
+    expect row.caption.replace("y, x", "x, y") == model.caption(row.id, is_racing)
+  }
+
+  expect follow_arrows(heading, rows) == model.arrows.keys().sorted()
 
   listed = lines[2 + rows.size..lines.size - 1]
   if races.is_empty() {
@@ -311,6 +311,20 @@ fn expect_same_picture(model: Model, picture: Str) {
   } else {
     expect listed.map(line => listed_race(line)).sorted() == races
   }
+}
+
+fn Model.caption(self, id: Int, is_racing: Bool) -> Text {
+  var text: Text = @labels.get(id) else ""
+  for (send, receive) in @arrows {
+    if receive == id { text.add(" (from {send})") }
+  }
+
+  reads = data_names.filter(name => @reads.has((id, name)))
+  writes = data_names.filter(name => @writes.has((id, name)))
+  if not reads.is_empty() { text.add(" [reads {reads.join(", ")}]") }
+  if not writes.is_empty() { text.add(" [writes {writes.join(", ")}]") }
+  if is_racing { text.add(" RACE") }
+  text.trim()
 }
 
 // Reads a line such as "✗ 2 and 4 race on x, y".
