@@ -1,8 +1,8 @@
 // The diagram, and the edits that it accepts. Only this module can change one.
 import server/store
 import ./chains { arrows_point_down, comes_before }
-import ./event { are_one_arrow, arrows_are_whole, Event, EventId, ids_differ }
-import ./names { Label, Name }
+import ./event { are_one_arrow, arrows_are_whole, Event, EventId, ids_differ, marks_differ }
+import ./names { Label, Name, names_differ }
 import ./refusal { Refusal }
 import ./rows
 
@@ -25,6 +25,8 @@ pub type Diagram {
   claim @next_id >= 1 and every event in @events { Int(event.id) < @next_id }
   // allow(slow-guard): as above.
   claim arrows_are_whole(@events) and every event in @events { @services.has(event.service) }
+  // allow(slow-guard): as above.
+  claim names_differ(@services) and every event in @events { marks_differ(event) }
 
 // **No cycles.** This holds of every Diagram, so no combination of edits can break it.
 pub proof fn no_event_comes_before_itself(diagram: Diagram, row: Int) {
@@ -196,10 +198,8 @@ fn Diagram.relabel(edit self, id: EventId, label: Label) {
 }
 
 fn Diagram.remove(edit self, id: EventId) {
-  removed = @events.remove(@row_of(id))
-  if @events.find_where(other => are_one_arrow(removed, other)) is some(other_end) {
-    _ = @events.remove(other_end)
-  }
+  removed = @events[@row_of(id)]
+  @events.retain(event => event.id != id and not are_one_arrow(removed, event))
 }
 
 // ## Reads and writes

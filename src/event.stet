@@ -1,5 +1,5 @@
 // One point on a service's line.
-import ./names { Label, Name }
+import ./names { Label, Name, names_differ }
 
 // IDs count from 1 and are never used again, so an edit can't land on another event than the one
 // that its author was looking at.
@@ -50,4 +50,8 @@ pub spec fn arrows_are_whole(events: [Event]) -> Bool {
   every event in events {
     event.kind is :step or any other in events { are_one_arrow(event, other) }
   }
+}
+
+pub spec fn marks_differ(event: Event) -> Bool {
+  names_differ(event.reads) and names_differ(event.writes)
 }

@@ -14,3 +14,9 @@ fn is_name(text: Str) -> Bool {
   1 <= text.size <= max_name_size
     and text.bytes.all(byte => byte is 'a'..='z' | '0'..='9' | '-' | '_' | '.')
 }
+
+pub spec fn names_differ(names: [Name]) -> Bool {
+  every a in 0..names.size {
+    every b in 0..a { names[a] != names[b] }
+  }
+}

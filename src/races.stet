@@ -1,7 +1,7 @@
 // Finds the pairs of events that could race.
 import ./chains { arrows_point_down, comes_before }
-import ./event { Event }
-import ./names { Name }
+import ./event { Event, marks_differ }
+import ./names { Name, names_differ }
 import ./order
 
 // The rows of two events, with the higher one first.
@@ -33,6 +33,7 @@ pub fn find(events: [Event]) -> List<Race> {
   }
 
   claim lists_all(events, result, events.size)
+  claim is_top_down(result)
 
   var races = List<Race>()
   for upper, event in events {
@@ -41,6 +42,7 @@ pub fn find(events: [Event]) -> List<Race> {
     }
 
     invariant lists_all(events, races, upper)
+    invariant is_top_down(races) and every race in races { race.upper < upper }
 
     if event.access_count() == 0 { continue }
 
@@ -54,6 +56,8 @@ pub fn find(events: [Event]) -> List<Race> {
       invariant every done in upper + 1..lower {
         if is_race(events, upper, done) { races.has(Race { upper, lower: done }) }
       }
+
+      invariant is_top_down(races) and every race in races { is_listed_before(race, upper, lower) }
 
       proof order.is_exact(followers, lower)
       proof chains.chains_go_down(events, lower, upper)
@@ -87,9 +91,23 @@ pub spec fn lists_all(events: [Event], races: [Race], end: Size) -> Bool {
   }
 }
 
+// The order is strict, so no pair is there twice.
+pub spec fn is_top_down(races: [Race]) -> Bool {
+  every later in 0..races.size {
+    every earlier in 0..later {
+      is_listed_before(races[earlier], races[later].upper, races[later].lower)
+    }
+  }
+}
+
+spec fn is_listed_before(race: Race, upper: Int, lower: Int) -> Bool {
+  race.upper < upper or (race.upper == upper and race.lower < lower)
+}
+
 // The data that both events touch and at least one writes.
 pub fn contested(a: Event, b: Event) -> List<Name> {
   claim every name: Name { result.has(name) == conflict_on(a, b, name) }
+  claim if marks_differ(a) { names_differ(result) }
 
   a.writes.filter(name => b.touches(name))
     + a.reads.filter(name => b.writes.has(name) and not a.writes.has(name))
