@@ -1,6 +1,7 @@
 // The diagram, and the edits that it accepts. Only this module can change one.
 import server/store
 import ./chains { arrows_point_down, comes_before }
+import ./edits
 import ./event { are_one_arrow, arrows_are_whole, Event, EventId, ids_differ, marks_differ }
 import ./names { Label, Name, names_differ }
 import ./refusal { Refusal }
@@ -81,6 +82,11 @@ pub fn Diagram.column_of(self, service: Name) -> Size fails Refusal {
 }
 
 fn Diagram.add_service(edit self, name: Name, left_of: Name?) {
+  claim succeeds == edits.can_add_service(old @services, name, left_of)
+  claim if succeeds {
+    @services == edits.with_service(old @services, name, left_of)
+  }
+
   if @services.has(name) { fail Refusal.service_exists(name) }
   if @services.size >= max_services { fail Refusal.too_many(max_services, "services") }
   column = if left_of is some(neighbor) { @column_of(neighbor) } else { @services.size }
@@ -88,6 +94,9 @@ fn Diagram.add_service(edit self, name: Name, left_of: Name?) {
 }
 
 fn Diagram.drop_service(edit self, name: Name) {
+  claim succeeds == edits.can_drop_service(old @services, @events, name)
+  claim if succeeds { @services == edits.without_name(old @services, name) }
+
   if @events.any(event => event.service == name) { fail Refusal.service_busy(name) }
   _ = @services.remove(@column_of(name))
 }
@@ -193,11 +202,17 @@ fn Diagram.name_in_refusal(self, event: Event) -> Text {
 }
 
 fn Diagram.relabel(edit self, id: EventId, label: Label) {
+  claim succeeds == edits.has_id(old @events, id)
+  claim if succeeds { edits.is_relabeled(old @events, @events, id, label) }
+
   row = @row_of(id)
   @events[row].label = label
 }
 
 fn Diagram.remove(edit self, id: EventId) {
+  claim succeeds == edits.has_id(old @events, id)
+  claim if succeeds { edits.is_removed(old @events, @events, id) }
+
   removed = @events[@row_of(id)]
   @events.retain(event => event.id != id and not are_one_arrow(removed, event))
 }
@@ -206,9 +221,15 @@ fn Diagram.remove(edit self, id: EventId) {
 
 // Adds to what an event touches, so that two engineers who mark it at once both keep their marks.
 fn Diagram.mark(edit self, id: EventId, access: Access, names: [Name]) {
+  claim succeeds == edits.can_mark(old @events, id, access, names)
+  claim if succeeds { edits.is_marked(old @events, @events, id, access, names) }
+
   row = @row_of(id)
   var reads = copy @events[row].reads, writes = copy @events[row].writes
-  for name in names {
+  for at, name in names {
+    invariant reads == edits.marked_reads(@events[row], access, names[..at])
+    invariant writes == edits.marked_writes(@events[row], access, names[..at])
+
     _ = match access {
       :read => reads.push_unique(name)
       :write => writes.push_unique(name)
@@ -225,6 +246,9 @@ fn Diagram.mark(edit self, id: EventId, access: Access, names: [Name]) {
 }
 
 fn Diagram.clear(edit self, id: EventId, name: Name) {
+  claim succeeds == edits.can_clear(old @events, id, name)
+  claim if succeeds { edits.is_cleared(old @events, @events, id, name) }
+
   row = @row_of(id)
   if not @events[row].touches(name) { fail Refusal.not_touched(id, name) }
   @events[row].reads.retain(other => other != name)
