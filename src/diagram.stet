@@ -111,6 +111,14 @@ pub fn Diagram.row_of(self, id: EventId) -> Size fails Refusal {
 data Gap { service: Name, row: Size }
 
 fn Diagram.gap_at(self, place: Place) -> Gap {
+  claim succeeds == edits.has_place(@services, @events, place)
+  claim if succeeds { edits.is_on_line(@events, place, result.service) }
+  claim if succeeds {
+    every event in @events {
+      edits.is_above_place(@events, event.id, place) == (edits.row(@events, event.id) < result.row)
+    }
+  }
+
   match place {
     :bottom_of(service) => {
       _ = @column_of(service)
@@ -132,6 +140,11 @@ fn Diagram.check_room_for(self, new_events: Size) {
 }
 
 fn Diagram.add_step(edit self, place: Place, label: Label) -> EventId {
+  claim succeeds == (edits.has_place(@services, old @events, place) and (old @events).size < 1000)
+  claim if succeeds {
+    edits.has_new_step(old @events, @events, result, place, label)
+  }
+
   gap = @gap_at(place)
   @check_room_for(1)
   id = EventId(@next_id)
@@ -142,6 +155,10 @@ fn Diagram.add_step(edit self, place: Place, label: Label) -> EventId {
 
 // Returns the IDs of the send and the receive.
 fn Diagram.add_arrow(edit self, from: Place, to: Place, label: Label) -> List<EventId> {
+  claim if succeeds {
+    edits.has_new_arrow(old @events, @events, result, from, to, label)
+  }
+
   start = @gap_at(from)
   end = @gap_at(to)
   @check_room_for(2)
@@ -155,17 +172,32 @@ fn Diagram.add_arrow(edit self, from: Place, to: Place, label: Label) -> List<Ev
   receive_row = if goes_above { end.row } else { max(end.row, start.row) + 1 }
 
   var draft = copy @events
-  draft.insert(start.row, send)
-  draft.insert(receive_row, receive)
-  prove draft.has(send) and draft.has(receive)
-  prove every event in @events { draft.has(event) }
-  prove every event in draft { event == send or event == receive or @events.has(event) }
+  insert(edit draft, start.row, send)
+  insert(edit draft, receive_row, receive)
+  proof edits.arrows_stay_whole(self, draft, send, receive)
+  prove edits.with_id(draft, send.id) == send and edits.with_id(draft, receive.id) == receive
+  prove edits.has_new_arrow(@events, draft, [send.id, receive.id], from, to, label)
   @events = @with_rows_assigned(draft, receive_row)
+  proof edits.still_has_arrow(old @events, draft, @events, [send.id, receive.id], from, to, label)
   @next_id += 2
   [send.id, receive.id]
 }
 
+// Its claims say where each event ends up, which saves the prover a long search.
+fn insert(edit events: List<Event>, at: Size, added: Event) {
+  proved require ids_differ(events) and not edits.has_id(events, added.id)
+  claim ids_differ(events) and edits.row(events, added.id) == at
+  claim every event in old events {
+    was = edits.row(old events, event.id)
+    edits.row(events, event.id) == if was < at { was } else { was + 1 }
+  }
+
+  events.insert(at, added)
+}
+
 fn Diagram.move(edit self, id: EventId, place: Place) {
+  claim if succeeds { edits.is_moved(old @events, @events, id, place) }
+
   from = @row_of(id)
   if place == :before(id) or place == :after(id) { fail Refusal.same_event }
   gap = @gap_at(place)
@@ -177,7 +209,9 @@ fn Diagram.move(edit self, id: EventId, place: Place) {
   prove draft[to].id == @events[from].id and draft[to].kind == @events[from].kind
   prove every event in @events { event == @events[from] or draft.has(event) }
   prove every event in draft { event == draft[to] or @events.has(event) }
+  prove edits.is_moved(@events, draft, id, place)
   @events = @with_rows_assigned(draft, to)
+  proof edits.is_still_moved(old @events, draft, @events, id, place)
 }
 
 fn Diagram.with_rows_assigned(self, draft: [Event], edited: Size) -> List<Event> {
@@ -190,6 +224,8 @@ fn Diagram.with_rows_assigned(self, draft: [Event], edited: Size) -> List<Event>
   claim if succeeds {
     every event in result { draft.has(event) }
   }
+
+  claim if succeeds { edits.same_lines(draft, result) }
 
   rows.assign(draft, edited) catch cycle {
     fail Refusal.cycle(cycle.rows.map(row => @name_in_refusal(draft[row])))

@@ -1,13 +1,15 @@
 // What each edit asks for, as README.md and NOTES.md put it. It's only for claims, and shares no
 // code or limits with the edits themselves.
-import ./diagram { Access }
-import ./event { are_one_arrow, Event, EventId }
+import ./diagram { Access, Diagram, Place }
+import ./event { are_one_arrow, arrows_are_whole, Event, EventId, ids_differ, Kind }
 import ./names { Label, Name, names_differ }
 
 // It's -1 if there's no such event.
 pub spec fn row(events: [Event], id: EventId) -> Int {
   events.find_where(event => event.id == id) else -1
 }
+
+pub spec fn with_id(events: [Event], id: EventId) -> Event? { events.get(row(events, id)) }
 
 pub spec fn has_id(events: [Event], id: EventId) -> Bool { row(events, id) >= 0 }
 
@@ -118,4 +120,185 @@ spec fn has_new_marks(
     and now.reads == reads
     and now.writes == writes
     and after == before.with_item_at(at, Event { ..was, reads: now.reads, writes: now.writes })
+}
+
+// ## Edits that put an event somewhere
+// These say where events are on their lines, and leave the rows free.
+
+pub spec fn is_above(events: [Event], a: EventId, b: EventId) -> Bool {
+  row(events, a) < row(events, b)
+}
+
+// Apart from those with these IDs, it has the same events, in the same order on each line.
+pub spec fn keeps_others(before: [Event], after: [Event], ids: [EventId]) -> Bool {
+  (every event in before { ids.has(event.id) or after.has(event) })
+    and (every event in after { ids.has(event.id) or before.has(event) })
+    and every a in before {
+      every b in before {
+        if a.service == b.service and not ids.has(a.id) and not ids.has(b.id) {
+          is_above(after, a.id, b.id) == is_above(before, a.id, b.id)
+        }
+      }
+    }
+}
+
+pub spec fn has_place(services: [Name], events: [Event], place: Place) -> Bool {
+  match place {
+    :bottom_of(service) => services.has(service)
+    :before(id) | :after(id) => has_id(events, id)
+  }
+}
+
+pub spec fn is_on_line(events: [Event], place: Place, service: Name) -> Bool {
+  match place {
+    :bottom_of(name) => name == service
+    :before(id) | :after(id) => has_id(events, id) and events[row(events, id)].service == service
+  }
+}
+
+// This is for an event on the place's line.
+pub spec fn is_above_place(events: [Event], id: EventId, place: Place) -> Bool {
+  match place {
+    :bottom_of(_) => true
+    :before(neighbor) => is_above(events, id, neighbor)
+    :after(neighbor) => id == neighbor or is_above(events, id, neighbor)
+  }
+}
+
+// The event is on the place's line, below just those events that were above the place.
+spec fn is_placed(before: [Event], after: [Event], id: EventId, place: Place) -> Bool {
+  event = with_id(after, id) else return false
+  is_on_line(before, place, event.service) and every other in before {
+    if other.service == event.service and other.id != id {
+      is_above(after, other.id, id) == is_above_place(before, other.id, place)
+    }
+  }
+}
+
+spec fn is_new(before: [Event], after: [Event], id: EventId, kind: Kind, label: Label) -> Bool {
+  event = with_id(after, id) else return false
+  not has_id(before, id) and event == Event { id, service: event.service, kind, label }
+}
+
+pub spec fn has_new_step(
+  before: [Event],
+  after: [Event],
+  id: EventId,
+  place: Place,
+  label: Label,
+) -> Bool {
+  keeps_others(before, after, [id])
+    and is_new(before, after, id, :step, label)
+    and is_placed(before, after, id, place)
+}
+
+pub spec fn has_new_arrow(
+  before: [Event],
+  after: [Event],
+  ids: [EventId],
+  from: Place,
+  to: Place,
+  label: Label,
+) -> Bool {
+  [send, receive] = ids else return false
+  keeps_others(before, after, ids)
+    and is_new(before, after, send, :send, label)
+    and is_new(before, after, receive, :receive, "")
+    and is_placed(before, after, send, from)
+    and is_placed(before, after, receive, to)
+    and if with_id(after, send) is some(sent) and is_on_line(before, to, sent.service) {
+      is_above(after, receive, send) == goes_back(before, sent.service, from, to)
+    }
+}
+
+// Some event on the line is below `to` and above `from`, so these aren't two names for one gap.
+pub spec fn goes_back(events: [Event], service: Name, from: Place, to: Place) -> Bool {
+  any event in events {
+    event.service == service
+      and is_above_place(events, event.id, from)
+      and not is_above_place(events, event.id, to)
+  }
+}
+
+pub spec fn is_moved(before: [Event], after: [Event], id: EventId, place: Place) -> Bool {
+  was = with_id(before, id) else return false
+  now = with_id(after, id) else return false
+  keeps_others(before, after, [id])
+    and now == Event { ..was, service: now.service }
+    and is_placed(before, after, id, place)
+}
+
+// They differ at most in their rows.
+pub spec fn same_lines(a: [Event], b: [Event]) -> Bool {
+  ids_differ(a) and ids_differ(b) and keeps_others(a, b, [])
+}
+
+// ## Lemmas
+
+proof fn same_event(a: [Event], b: [Event], id: EventId) {
+  require same_lines(a, b)
+  claim with_id(a, id) == with_id(b, id)
+}
+
+proof fn still_keeps_others(before: [Event], draft: [Event], after: [Event], ids: [EventId]) {
+  require keeps_others(before, draft, ids), same_lines(draft, after)
+  claim keeps_others(before, after, ids)
+}
+
+proof fn is_still_placed(
+  before: [Event],
+  draft: [Event],
+  after: [Event],
+  id: EventId,
+  place: Place,
+) {
+  require is_placed(before, draft, id, place), same_lines(draft, after)
+  require every event in before { event.id == id or draft.has(event) }
+  claim is_placed(before, after, id, place)
+
+  same_event(draft, after, id)
+}
+
+pub proof fn is_still_moved(
+  before: [Event],
+  draft: [Event],
+  after: [Event],
+  id: EventId,
+  place: Place,
+) {
+  require is_moved(before, draft, id, place), same_lines(draft, after)
+  claim is_moved(before, after, id, place)
+
+  same_event(draft, after, id)
+  still_keeps_others(before, draft, after, [id])
+  is_still_placed(before, draft, after, id, place)
+}
+
+pub proof fn still_has_arrow(
+  before: [Event],
+  draft: [Event],
+  after: [Event],
+  ids: [EventId],
+  from: Place,
+  to: Place,
+  label: Label,
+) {
+  require has_new_arrow(before, draft, ids, from, to, label), same_lines(draft, after)
+  claim has_new_arrow(before, after, ids, from, to, label)
+
+  same_event(draft, after, ids[0])
+  same_event(draft, after, ids[1])
+  still_keeps_others(before, draft, after, ids)
+  is_still_placed(before, draft, after, ids[0], from)
+  is_still_placed(before, draft, after, ids[1], to)
+}
+
+pub proof fn arrows_stay_whole(before: Diagram, after: [Event], send: Event, receive: Event) {
+  require are_one_arrow(send, receive), after.has(send), after.has(receive)
+  require every event in before.events { after.has(event) }
+  require every event in after {
+    event == send or event == receive or before.events.has(event)
+  }
+
+  claim arrows_are_whole(after)
 }
