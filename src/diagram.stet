@@ -18,7 +18,7 @@ pub const max_accesses = 500
 pub type Diagram {
   pub readonly services: List<Name> = [],  // from left to right
   pub readonly events: List<Event> = [],   // from top to bottom
-  next_id: Int = 1,
+  pub readonly next_id: Int = 1,
 }
   // **Rows.** Every arrow arrives on a lower row than it leaves.
   // allow(slow-guard): it's only read from the server's own store, and has at most max_events.
@@ -28,6 +28,12 @@ pub type Diagram {
   claim arrows_are_whole(@events) and every event in @events { @services.has(event.service) }
   // allow(slow-guard): as above.
   claim names_differ(@services) and every event in @events { marks_differ(event) }
+  // **IDs.** Once an event has been removed, no event ever has its ID again.
+  claim every method {
+    every id: EventId {
+      if edits.is_retired(old self, id) { edits.is_retired(self, id) }
+    }
+  }
 
 // **No cycles.** This holds of every Diagram, so no combination of edits can break it.
 pub proof fn no_event_comes_before_itself(diagram: Diagram, row: Int) {
@@ -58,6 +64,8 @@ pub type Edit =
 
 // Returns the IDs of the events that it added.
 pub fn Diagram.apply(edit self, change: Edit) -> List<EventId> fails Refusal {
+  // **Edits.** An edit does what was asked and nothing else, or is refused and does nothing.
+  claim if succeeds { edits.is_done(old self, self, change, result) }
   claim if fails { identical(self, old self) }
 
   match change {

@@ -1,8 +1,48 @@
 // What each edit asks for, as README.md and NOTES.md put it. It's only for claims, and shares no
 // code or limits with the edits themselves.
-import ./diagram { Access, Diagram, Place }
+import ./diagram { Access, Diagram, Edit, Place }
 import ./event { are_one_arrow, arrows_are_whole, Event, EventId, ids_differ, Kind }
 import ./names { Label, Name, names_differ }
+
+// `after` is `before` with this edit made and nothing else, and `ids` are the events that it added.
+pub spec fn is_done(before: Diagram, after: Diagram, change: Edit, ids: [EventId]) -> Bool {
+  after.services == services_after(before.services, change)
+    and is_outcome(before.events, after.events, change, ids)
+    and are_new_ids(before.next_id, change, ids)
+    and after.next_id == before.next_id + ids.size
+}
+
+spec fn services_after(services: [Name], change: Edit) -> [Name] {
+  match change {
+    :add_service(name, left_of) => with_service(services, name, left_of)
+    :drop_service(name) => without_name(services, name)
+    else => services
+  }
+}
+
+spec fn is_outcome(before: [Event], after: [Event], change: Edit, ids: [EventId]) -> Bool {
+  match change {
+    :add_service(_, _) | :drop_service(_) => after == before
+    :add_step(place, label) => ids is [id] and has_new_step(before, after, id, place, label)
+    :add_arrow(from, to, label) => has_new_arrow(before, after, ids, from, to, label)
+    :move(id, place) => is_moved(before, after, id, place)
+    :relabel(id, label) => is_relabeled(before, after, id, label)
+    :remove(id) => is_removed(before, after, id)
+    :mark(id, access, added) => is_marked(before, after, id, access, added)
+    :clear(id, name) => is_cleared(before, after, id, name)
+  }
+}
+
+spec fn are_new_ids(next_id: Int, change: Edit, ids: [EventId]) -> Bool {
+  match change {
+    :add_step(_, _) => ids is [id] and Int(id) == next_id
+    :add_arrow(_, _, _) =>
+      ids is [send, receive] and Int(send) == next_id and Int(receive) == next_id + 1
+    else => ids.size == 0
+  }
+}
+
+// ## Events by their IDs
 
 // It's -1 if there's no such event.
 pub spec fn row(events: [Event], id: EventId) -> Int {
@@ -12,6 +52,11 @@ pub spec fn row(events: [Event], id: EventId) -> Int {
 pub spec fn with_id(events: [Event], id: EventId) -> Event? { events.get(row(events, id)) }
 
 pub spec fn has_id(events: [Event], id: EventId) -> Bool { row(events, id) >= 0 }
+
+// The ID has been given out, and its event has been removed.
+pub spec fn is_retired(diagram: Diagram, id: EventId) -> Bool {
+  Int(id) < diagram.next_id and not has_id(diagram.events, id)
+}
 
 // ## Services
 

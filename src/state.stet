@@ -2,6 +2,8 @@
 import server/saved_state
 import server/store
 import ./diagram { Diagram, Edit }
+import ./edits
+import ./event { EventId }
 import ./refusal { Refusal }
 
 // The diagram is saved whole, since its rules are about the whole of it. Its quotas keep it small.
@@ -23,6 +25,12 @@ pub State is saved_state.Stored {
 
 // Makes an edit, and returns the reply to it.
 pub fn State.apply(edit self, change: Edit, description: Str) -> Text fails Refusal {
+  // Views are cached and sent by version, so the diagram mustn't change unless its version does.
+  claim if succeeds { @version == old @version + 1 } else { identical(self, old self) }
+  claim if succeeds {
+    any ids: List<EventId> { edits.is_done(old @diagram, @diagram, change, ids) }
+  }
+
   new_ids = @diagram.apply(change)
   @version += 1
   @last_edit = description
