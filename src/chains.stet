@@ -22,6 +22,10 @@ pub spec fn comes_before(events: [Event], a: Int, b: Int) -> Bool {
   any chain: Chain { is_chain(events, chain.rows, a, b) }
 }
 
+pub spec fn has_cycle(events: [Event]) -> Bool {
+  any row in 0..events.size { comes_before(events, row, row) }
+}
+
 pub spec fn arrows_point_down(events: [Event]) -> Bool {
   every from in 0..events.size {
     every to in 0..events.size {

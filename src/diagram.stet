@@ -1,6 +1,6 @@
 // The diagram, and the edits that it accepts. Only this module can change one.
 import server/store
-import ./chains { arrows_point_down, comes_before }
+import ./chains { arrows_point_down, comes_before, has_cycle }
 import ./edits
 import ./event { are_one_arrow, arrows_are_whole, Event, EventId, ids_differ, marks_differ }
 import ./names { Label, Name, names_differ }
@@ -67,6 +67,10 @@ pub fn Diagram.apply(edit self, change: Edit) -> List<EventId> fails Refusal {
   // **Edits.** An edit does what was asked and nothing else, or is refused and does nothing.
   claim if succeeds { edits.is_done(old self, self, change, result) }
   claim if fails { identical(self, old self) }
+
+  // **Refusals.** An allowed edit is refused only if it would make a cycle, and for that reason.
+  claim succeeds == edits.is_valid(old self, change)
+  claim (fails :cycle(_)) == (edits.is_allowed(old self, change) and fails)
 
   match change {
     :add_service(name, left_of) => @add_service(name, left_of)
@@ -148,7 +152,7 @@ fn Diagram.check_room_for(self, new_events: Size) {
 }
 
 fn Diagram.add_step(edit self, place: Place, label: Label) -> EventId {
-  claim succeeds == (edits.has_place(@services, old @events, place) and (old @events).size < 1000)
+  claim succeeds == edits.is_allowed(old self, :add_step(place, label))
   claim if succeeds {
     edits.has_new_step(old @events, @events, result, place, label)
   }
@@ -163,6 +167,7 @@ fn Diagram.add_step(edit self, place: Place, label: Label) -> EventId {
 
 // Returns the IDs of the send and the receive.
 fn Diagram.add_arrow(edit self, from: Place, to: Place, label: Label) -> List<EventId> {
+  claim succeeds == edits.is_valid(old self, :add_arrow(from, to, label))
   claim if succeeds {
     edits.has_new_arrow(old @events, @events, result, from, to, label)
   }
@@ -185,6 +190,11 @@ fn Diagram.add_arrow(edit self, from: Place, to: Place, label: Label) -> List<Ev
   proof edits.arrows_stay_whole(self, draft, send, receive)
   prove edits.with_id(draft, send.id) == send and edits.with_id(draft, receive.id) == receive
   prove edits.has_new_arrow(@events, draft, [send.id, receive.id], from, to, label)
+  proof edits.draft_decides(self, :add_arrow(from, to, label), edits.Outcome {
+    events: draft,
+    ids: [send.id, receive.id],
+  })
+
   @events = @with_rows_assigned(draft, receive_row)
   proof edits.still_has_arrow(old @events, draft, @events, [send.id, receive.id], from, to, label)
   @next_id += 2
@@ -204,6 +214,7 @@ fn insert(edit events: List<Event>, at: Size, added: Event) {
 }
 
 fn Diagram.move(edit self, id: EventId, place: Place) {
+  claim succeeds == edits.is_valid(old self, :move(id, place))
   claim if succeeds { edits.is_moved(old @events, @events, id, place) }
 
   from = @row_of(id)
@@ -218,6 +229,7 @@ fn Diagram.move(edit self, id: EventId, place: Place) {
   prove every event in @events { event == @events[from] or draft.has(event) }
   prove every event in draft { event == draft[to] or @events.has(event) }
   prove edits.is_moved(@events, draft, id, place)
+  proof edits.draft_decides(self, :move(id, place), edits.Outcome { events: draft, ids: [] })
   @events = @with_rows_assigned(draft, to)
   proof edits.is_still_moved(old @events, draft, @events, id, place)
 }
@@ -234,10 +246,18 @@ fn Diagram.with_rows_assigned(self, draft: [Event], edited: Size) -> List<Event>
   }
 
   claim if succeeds { edits.same_lines(draft, result) }
+  claim fails == has_cycle(draft)
 
-  rows.assign(draft, edited) catch cycle {
+  assigned = rows.assign(draft, edited) catch cycle {
     fail Refusal.cycle(cycle.rows.map(row => @name_in_refusal(draft[row])))
   }
+
+  prove every row in 0..assigned.size { not comes_before(assigned, row, row) } by {
+    chains.chains_go_down(assigned, row, row)
+  }
+
+  proof edits.same_cycle(draft, assigned)
+  assigned
 }
 
 // The events of a refused arrow never get their IDs.

@@ -1,5 +1,6 @@
 // What each edit asks for, as README.md and NOTES.md put it. It's only for claims, and shares no
 // code or limits with the edits themselves.
+import ./chains { Chain, comes_before, has_cycle, is_chain, is_link }
 import ./diagram { Access, Diagram, Edit, Place }
 import ./event { are_one_arrow, arrows_are_whole, Event, EventId, ids_differ, Kind }
 import ./names { Label, Name, names_differ }
@@ -40,6 +41,46 @@ spec fn are_new_ids(next_id: Int, change: Edit, ids: [EventId]) -> Bool {
       ids is [send, receive] and Int(send) == next_id and Int(receive) == next_id + 1
     else => ids.size == 0
   }
+}
+
+pub spec fn is_valid(diagram: Diagram, change: Edit) -> Bool {
+  is_allowed(diagram, change) and not makes_cycle(diagram, change)
+}
+
+// All that it names is there, and it keeps within the quotas.
+pub spec fn is_allowed(diagram: Diagram, change: Edit) -> Bool {
+  (services, events) = (diagram.services, diagram.events)
+  match change {
+    :add_service(name, left_of) => can_add_service(services, name, left_of)
+    :drop_service(name) => can_drop_service(services, events, name)
+    :add_step(place, _) => has_place(services, events, place) and events.size + 1 <= 1_000
+    :add_arrow(from, to, _) => has_place(services, events, from)
+      and has_place(services, events, to)
+      and events.size + 2 <= 1_000
+    :move(id, place) => has_id(events, id)
+      and has_place(services, events, place)
+      and place != :before(id)
+      and place != :after(id)
+    :relabel(id, _) | :remove(id) => has_id(events, id)
+    :mark(id, access, added) => can_mark(events, id, access, added)
+    :clear(id, name) => can_clear(events, id, name)
+  }
+}
+
+// Events that needn't make a Diagram, and the IDs of the new ones.
+pub spec data Outcome { events: List<Event>, ids: List<EventId> }
+
+// If the edit were made as it was asked for, some event would come before itself.
+pub spec fn makes_cycle(diagram: Diagram, change: Edit) -> Bool {
+  change is :add_arrow(_, _, _) | :move(_, _) and any outcome: Outcome {
+    is_asked_for(diagram, change, outcome) and has_cycle(outcome.events)
+  }
+}
+
+pub spec fn is_asked_for(diagram: Diagram, change: Edit, outcome: Outcome) -> Bool {
+  ids_differ(outcome.events)
+    and are_new_ids(diagram.next_id, change, outcome.ids)
+    and is_outcome(diagram.events, outcome.events, change, outcome.ids)
 }
 
 // ## Events by their IDs
@@ -346,4 +387,83 @@ pub proof fn arrows_stay_whole(before: Diagram, after: [Event], send: Event, rec
   }
 
   claim arrows_are_whole(after)
+}
+
+// An edit leaves nothing open but the rows, so the claims about it aren't loose.
+pub proof fn outcomes_agree(diagram: Diagram, change: Edit, a: Outcome, b: Outcome) {
+  require change is :add_arrow(_, _, _) | :move(_, _)
+  require is_asked_for(diagram, change, a), is_asked_for(diagram, change, b)
+  claim same_lines(a.events, b.events)
+
+  prove a.ids == b.ids
+
+  match change {
+    :add_arrow(from, to, label) =>
+      arrows_agree(diagram.events, a.events, b.events, a.ids, from, to, label)
+    :move(id, place) => moves_agree(diagram.events, a.events, b.events, id, place)
+    else => {}
+  }
+}
+
+proof fn moves_agree(before: [Event], a: [Event], b: [Event], id: EventId, place: Place) {
+  require ids_differ(a), is_moved(before, a, id, place)
+  require ids_differ(b), is_moved(before, b, id, place)
+  claim same_lines(a, b)
+
+  prove with_id(a, id) == with_id(b, id)
+}
+
+proof fn arrows_agree(
+  before: [Event],
+  a: [Event],
+  b: [Event],
+  ids: [EventId],
+  from: Place,
+  to: Place,
+  label: Label,
+) {
+  require ids_differ(a), has_new_arrow(before, a, ids, from, to, label)
+  require ids_differ(b), has_new_arrow(before, b, ids, from, to, label)
+  claim same_lines(a, b)
+
+  prove with_id(a, ids[0]) == with_id(b, ids[0])
+  prove with_id(a, ids[1]) == with_id(b, ids[1])
+}
+
+// So the code need only look for a cycle in its own draft.
+pub proof fn draft_decides(diagram: Diagram, change: Edit, draft: Outcome) {
+  require change is :add_arrow(_, _, _) | :move(_, _), is_asked_for(diagram, change, draft)
+  require rows_fit(draft.events)
+  claim makes_cycle(diagram, change) == has_cycle(draft.events)
+
+  prove every other: Outcome {
+    if is_asked_for(diagram, change, other) and has_cycle(other.events) { has_cycle(draft.events) }
+  } by {
+    outcomes_agree(diagram, change, other, draft)
+    same_cycle(other.events, draft.events)
+  }
+}
+
+// A chain's rows are Sizes, but a proof's lists have no limit. Any list in the code meets this.
+pub spec fn rows_fit(events: [Event]) -> Bool { events.size <= 1 << 48 }
+
+pub proof fn same_cycle(a: [Event], b: [Event]) {
+  require same_lines(a, b), rows_fit(b)
+  claim if has_cycle(a) { has_cycle(b) }
+
+  prove every start in 0..a.size {
+    every chain: Chain {
+      if is_chain(a, chain.rows, start, start) { has_cycle(b) }
+    }
+  } by {
+    same_chain(a, b, chain.rows, start, chain.rows.size - 1)
+  }
+}
+
+proof fn same_chain(a: [Event], b: [Event], rows: [Size], start: Int, at: Int) {
+  require same_lines(a, b), rows_fit(b), is_chain(a, rows, start, start), 1 <= at < rows.size
+  claim comes_before(b, row(b, a[start].id), row(b, a[rows[at]].id))
+
+  if at > 1 { same_chain(a, b, rows, start, at - 1) }
+  chains.one_more_link(b, row(b, a[start].id), row(b, a[rows[at - 1]].id), row(b, a[rows[at]].id))
 }

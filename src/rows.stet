@@ -1,10 +1,14 @@
 // Assigns rows after an edit, so that every arrow points down.
-import ./chains { arrows_point_down, Chain, comes_before, is_chain, is_link }
+import ./chains { arrows_point_down, Chain, comes_before, has_cycle, is_chain, is_link }
 import ./event { are_one_arrow, Event, ids_differ, is_arrow }
 import ./order
 
 // The rows of a chain that ends where it starts.
 pub data Cycle { rows: List<Size> }
+
+pub spec fn is_real(events: [Event], cycle: Cycle) -> Bool {
+  cycle.rows.first() is some(start) and is_chain(events, cycle.rows, start, start)
+}
 
 // Only the arrow that has an end at `edited` may point up.
 pub spec fn is_draft(events: [Event], edited: Int) -> Bool {
@@ -45,10 +49,9 @@ pub fn assign(events: [Event], edited: Size) -> List<Event> fails Cycle {
 
   claim if succeeds { keeps_lines(events, result) }
 
-  // **Refusals.** It only fails if there really is a cycle.
-  claim if fails {
-    any row in 0..events.size { comes_before(events, row, row) }
-  }
+  // **Refusals.** It only fails if there really is a cycle, and then it gives one.
+  claim if fails { has_cycle(events) }
+  claim if fails cycle { is_real(events, cycle) }
 
   other_end = events.find_where(other => are_one_arrow(events[edited], other)) else return events
   top = min(edited, other_end)
@@ -85,6 +88,7 @@ fn lowered(events: [Event], receive: Size, send: Size) -> List<Size> fails Cycle
   }
 
   claim if fails { comes_before(events, receive, receive) }
+  claim if fails cycle { is_real(events, cycle) }
 
   followers = order.followers(events, receive)
   if followers.has(send) {
