@@ -1,0 +1,153 @@
+// Carries what is known of an edit's draft over to any other way of giving it rows.
+part of edits
+
+// ## Assigning rows doesn't undo an edit
+
+proof fn same_event(a: [Event], b: [Event], id: EventId) {
+  require same_lines(a, b)
+  claim with_id(a, id) == with_id(b, id)
+}
+
+proof fn still_keeps_others(before: [Event], draft: [Event], after: [Event], ids: [EventId]) {
+  require keeps_others(before, draft, ids), same_lines(draft, after)
+  claim keeps_others(before, after, ids)
+}
+
+proof fn is_still_placed(
+  before: [Event],
+  draft: [Event],
+  after: [Event],
+  id: EventId,
+  place: Place,
+) {
+  require is_placed(before, draft, id, place), same_lines(draft, after)
+  require every event in before { event.id == id or draft.has(event) }
+  claim is_placed(before, after, id, place)
+
+  same_event(draft, after, id)
+}
+
+pub proof fn is_still_moved(
+  before: [Event],
+  draft: [Event],
+  after: [Event],
+  id: EventId,
+  place: Place,
+) {
+  require is_moved(before, draft, id, place), same_lines(draft, after)
+  claim is_moved(before, after, id, place)
+
+  same_event(draft, after, id)
+  still_keeps_others(before, draft, after, [id])
+  is_still_placed(before, draft, after, id, place)
+}
+
+pub proof fn still_has_arrow(
+  before: [Event],
+  draft: [Event],
+  after: [Event],
+  ids: [EventId],
+  from: Place,
+  to: Place,
+  label: Label,
+) {
+  require has_new_arrow(before, draft, ids, from, to, label), same_lines(draft, after)
+  claim has_new_arrow(before, after, ids, from, to, label)
+
+  same_event(draft, after, ids[0])
+  same_event(draft, after, ids[1])
+  still_keeps_others(before, draft, after, ids)
+  is_still_placed(before, draft, after, ids[0], from)
+  is_still_placed(before, draft, after, ids[1], to)
+}
+
+pub proof fn arrows_stay_whole(before: Diagram, after: [Event], send: Event, receive: Event) {
+  require are_one_arrow(send, receive), after.has(send), after.has(receive)
+  require every event in before.events { after.has(event) }
+  require every event in after {
+    event == send or event == receive or before.events.has(event)
+  }
+
+  claim arrows_are_whole(after)
+}
+
+// ## Nor do rows affect whether it makes a cycle
+
+// An edit leaves nothing open but the rows, so the claims about it aren't loose.
+pub proof fn outcomes_agree(diagram: Diagram, change: Edit, a: Outcome, b: Outcome) {
+  require change is :add_arrow(_, _, _) | :move(_, _)
+  require is_asked_for(diagram, change, a), is_asked_for(diagram, change, b)
+  claim same_lines(a.events, b.events)
+
+  prove a.ids == b.ids
+
+  match change {
+    :add_arrow(from, to, label) =>
+      arrows_agree(diagram.events, a.events, b.events, a.ids, from, to, label)
+    :move(id, place) => moves_agree(diagram.events, a.events, b.events, id, place)
+    else => {}
+  }
+}
+
+proof fn moves_agree(before: [Event], a: [Event], b: [Event], id: EventId, place: Place) {
+  require ids_differ(a), is_moved(before, a, id, place)
+  require ids_differ(b), is_moved(before, b, id, place)
+  claim same_lines(a, b)
+
+  prove with_id(a, id) == with_id(b, id)
+}
+
+proof fn arrows_agree(
+  before: [Event],
+  a: [Event],
+  b: [Event],
+  ids: [EventId],
+  from: Place,
+  to: Place,
+  label: Label,
+) {
+  require ids_differ(a), has_new_arrow(before, a, ids, from, to, label)
+  require ids_differ(b), has_new_arrow(before, b, ids, from, to, label)
+  claim same_lines(a, b)
+
+  prove with_id(a, ids[0]) == with_id(b, ids[0])
+  prove with_id(a, ids[1]) == with_id(b, ids[1])
+}
+
+// So the code need only look for a cycle in its own draft.
+pub proof fn draft_decides(diagram: Diagram, change: Edit, draft: Outcome) {
+  require change is :add_arrow(_, _, _) | :move(_, _), is_asked_for(diagram, change, draft)
+  require rows_fit(draft.events)
+  claim makes_cycle(diagram, change) == has_cycle(draft.events)
+
+  prove every other: Outcome {
+    if is_asked_for(diagram, change, other) and has_cycle(other.events) { has_cycle(draft.events) }
+  } by {
+    outcomes_agree(diagram, change, other, draft)
+    same_cycle(other.events, draft.events)
+  }
+}
+
+// A chain's rows are Sizes, but a proof's lists have no limit. Any list in the code meets this.
+pub spec fn rows_fit(events: [Event]) -> Bool { events.size <= 1 << 48 }
+
+pub proof fn same_cycle(a: [Event], b: [Event]) {
+  require same_lines(a, b), rows_fit(b)
+  claim if has_cycle(a) { has_cycle(b) }
+
+  prove every start in 0..a.size {
+    every chain: Chain {
+      if is_chain(a, chain.rows, start, start) { has_cycle(b) }
+    }
+  } by {
+    same_chain(a, b, chain.rows, start, chain.rows.size - 1)
+  }
+}
+
+proof fn same_chain(a: [Event], b: [Event], rows: [Size], start: Int, at: Int) {
+  require same_lines(a, b), rows_fit(b), is_chain(a, rows, start, start), 1 <= at < rows.size
+  claim comes_before(b, row(b, a[start].id), row(b, a[rows[at]].id))
+
+  if at > 1 { same_chain(a, b, rows, start, at - 1) }
+  chains.one_more_link(b, row(b, a[start].id), row(b, a[rows[at - 1]].id), row(b, a[rows[at]].id))
+}
