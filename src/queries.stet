@@ -36,6 +36,8 @@ fn why(diagram: Diagram, one: EventId, other: EventId) -> Text {
     }
   }
 
+  claim never panics
+
   (one_row, other_row) = (diagram.row_of(one), diagram.row_of(other))
   if one_row == other_row { fail Refusal.same_event }
 

@@ -34,6 +34,7 @@ pub fn find(events: [Event]) -> List<Race> {
 
   claim lists_all(events, result, events.size)
   claim is_top_down(result)
+  claim never panics
 
   var races = List<Race>()
   for upper, event in events {
