@@ -52,8 +52,13 @@ fn column_of(diagram: Diagram, event: Event) -> Size {
 
 // Gives each arrow the first lane in its gap that's free from its send on.
 fn route_arrows(events: [Event], columns: [Size]) -> List<Route> {
+  // **Lanes.** Each arrow has a route between its own ends, and no two share a lane on any row.
+  claim routes_all(events, result, events.size) and keep_apart(result)
+
   var routes = List<Route>()
   for send_row, send in events {
+    invariant routes_all(events, routes, send_row) and keep_apart(routes)
+
     if send.kind is not :send { continue }
     receive_row =
       events.find_where(other => is_arrow(send, other)) else panic("a send has a receive")
@@ -68,6 +73,31 @@ fn route_arrows(events: [Event], columns: [Size]) -> List<Route> {
   }
 
   routes
+}
+
+// The routes are just those of the arrows that leave above `end`.
+spec fn routes_all(events: [Event], routes: [Route], end: Int) -> Bool {
+  (every route in routes {
+    route.send_row < end
+      and events.get(route.send_row) is some(send)
+      and events.get(route.receive_row) is some(receive)
+      and is_arrow(send, receive)
+  })
+    and every row in 0..min(end, events.size) {
+      if events[row].kind is :send {
+        any route in routes { route.send_row == row }
+      }
+    }
+}
+
+// If two use the same lane, the first has arrived before the second leaves.
+spec fn keep_apart(routes: [Route]) -> Bool {
+  every later in 0..routes.size {
+    every earlier in 0..later {
+      (a, b) = (routes[earlier], routes[later])
+      if a.gap == b.gap and a.lane == b.lane { a.receive_row < b.send_row }
+    }
+  }
 }
 
 // Each gap is wide enough for its lanes, and for the name above it.
