@@ -1,6 +1,8 @@
 // These tests run the real main on a simulated network, disk and clock.
 import tasks
 import server/scenarios { power_loss, send_sigterm, set_disk_fault, start, wait, write_bytes }
+import ./helpers
+import ./state { State }
 
 with scenarios
 
@@ -126,6 +128,38 @@ test "a confirmed edit survives a power failure" {
   })
 }
 
+test "each kind of edit survives a power failure, and so does the count of IDs" {
+  edits = [
+    "service a",
+    "service b before a",
+    "service c",
+    "drop c",
+    "step a load",
+    "step b",
+    "write 1 x y x",
+    "read 2 x y",
+    "clear 1 y",
+    "label 2 check",
+    "arrow after:2 before:1 call",
+    "move 3 before:2",
+    "remove 4",
+    "step a",
+  ]
+  with_server(() => {
+    var unbroken = State.new()
+    join("ann-0")
+    for i, line in edits {
+      expect send("ann-{i}", line) == "{helpers.run(edit unbroken, line)}\n"
+      power_loss()
+      start([])
+      join("ann-{i + 1}")
+      expect send("ann-{i + 1}", "layout") == "{helpers.run(edit unbroken, "layout")}\n"
+    }
+
+    expect unbroken.version == edits.size and helpers.rows(unbroken) == "2@b 1@a 5@a"
+  })
+}
+
 // ## Mirroring
 
 // The last view in some text, without its heading.
@@ -176,6 +210,34 @@ test "a view that's asked for is the one that watchers get, and is never stale" 
     expect send("ann", "races") == "races 1\nend\n"
     expect send("ann", "drop web\nlayout\nraces") == "ok\nlayout 2\nend\nraces 2\nend\n"
     expect receive("bob") == "update layout 2 ann: drop web\nend\n"
+  })
+}
+
+test "a watcher never sees an edit that wasn't saved, and does see the one that takes its version" {
+  with_server(() => {
+    _ = send("watcher", "join watcher layout")
+    join("ann")
+    set_disk_fault(:full)
+    expect send("ann", "service lost").starts_with("error unsaved")
+    expect receive("watcher") == ""
+
+    set_disk_fault(:ok)
+    expect send("ann", "service kept") == "ok\n"
+    expect receive("watcher") == "update layout 1 ann: service kept\nservice kept\nend\n"
+  })
+}
+
+test "nobody hears of an edit while the disk is still saving it" {
+  with_server(() => {
+    _ = send("watcher", "join watcher layout")
+    for name in ["ann", "bob"] { join(name) }
+    set_disk_fault(:slow(4s))
+    expect write_bytes("ann", "service web\n", 1s).bytes() == ""
+    expect send("bob", "layout") == "layout 0\nend\n" and receive("watcher") == ""
+
+    wait(20s)
+    expect receive("ann") == "ok\n"
+    expect receive("watcher") == "update layout 1 ann: service web\nservice web\nend\n"
   })
 }
 
@@ -254,5 +316,24 @@ test "whatever fails, an arrow is saved whole or not at all, and one that anyone
     was_dropped = layout == "layout 1\nservice web\nend\n"
     expect was_saved
       or (was_dropped and not reply.starts_with("ok") and not update.contains("arrow"))
+  })
+}
+
+test "whatever fails while several engineers edit, each confirmed step is kept under its own ID" {
+  with_server(() => {
+    names = ["ann", "bob", "cat"]
+    for name in names { join(name) }
+    _ = send("ann", "service web")
+    replies = simulate(() => tasks.map(names, name => send(name, "step web {name}")))
+
+    join("dan")
+    events = send("dan", "layout").lines().filter(line => line.starts_with("event "))
+    for i, name in names {
+      kept = events.filter(line => line.ends_with(" step {name}"))
+      expect kept.size <= if replies[i].starts_with("error unsaved") { 0 } else { 1 }
+      if replies[i].cut('\n').0.strip_prefix("ok ") is some(id) {
+        expect kept.size == 1 and kept[0].starts_with("event {id} ")
+      }
+    }
   })
 }
