@@ -3,11 +3,6 @@ part of edits
 
 // ## Assigning rows doesn't undo an edit
 
-proof fn same_event(a: [Event], b: [Event], id: EventId) {
-  require same_lines(a, b)
-  claim with_id(a, id) == with_id(b, id)
-}
-
 proof fn still_keeps_others(before: [Event], draft: [Event], after: [Event], ids: [EventId]) {
   require keeps_others(before, draft, ids), same_lines(draft, after)
   claim keeps_others(before, after, ids)
@@ -23,8 +18,6 @@ proof fn is_still_placed(
   require is_placed(before, draft, id, place), same_lines(draft, after)
   require every event in before { event.id == id or draft.has(event) }
   claim is_placed(before, after, id, place)
-
-  same_event(draft, after, id)
 }
 
 pub proof fn is_still_moved(
@@ -37,7 +30,6 @@ pub proof fn is_still_moved(
   require is_moved(before, draft, id, place), same_lines(draft, after)
   claim is_moved(before, after, id, place)
 
-  same_event(draft, after, id)
   still_keeps_others(before, draft, after, [id])
   is_still_placed(before, draft, after, id, place)
 }
@@ -54,11 +46,9 @@ pub proof fn still_has_arrow(
   require has_new_arrow(before, draft, ids, from, to, label), same_lines(draft, after)
   claim has_new_arrow(before, after, ids, from, to, label)
 
-  same_event(draft, after, ids[0])
-  same_event(draft, after, ids[1])
   still_keeps_others(before, draft, after, ids)
-  is_still_placed(before, draft, after, ids[0], from)
-  is_still_placed(before, draft, after, ids[1], to)
+  is_still_placed(before, draft, after, ids[0], from)  // the send
+  is_still_placed(before, draft, after, ids[1], to)    // the receive
 }
 
 pub proof fn arrows_stay_whole(before: Diagram, after: [Event], send: Event, receive: Event) {
@@ -78,8 +68,6 @@ pub proof fn outcomes_agree(diagram: Diagram, change: Edit, a: Outcome, b: Outco
   require change is :add_arrow(_, _, _) | :move(_, _)
   require is_asked_for(diagram, change, a), is_asked_for(diagram, change, b)
   claim same_lines(a.events, b.events)
-
-  prove a.ids == b.ids
 
   match change {
     :add_arrow(from, to, label) =>

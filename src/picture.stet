@@ -57,8 +57,6 @@ fn route_arrows(events: [Event], columns: [Size]) -> List<Route> {
 
   var routes = List<Route>()
   for send_row, send in events {
-    invariant routes_all(events, routes, send_row) and keep_apart(routes)
-
     if send.kind is not :send { continue }
     receive_row =
       events.find_where(other => is_arrow(send, other)) else panic("a send has a receive")

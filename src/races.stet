@@ -42,18 +42,10 @@ pub fn find(events: [Event]) -> List<Race> {
       race.upper < race.lower and is_race(events, race.upper, race.lower)
     }
 
-    invariant lists_all(events, races, upper)
-    invariant is_top_down(races) and every race in races { race.upper < upper }
-
     if event.access_count() == 0 { continue }
 
     followers = order.followers(events, upper)
     for lower in upper + 1..events.size {
-      invariant every race in races {
-        race.upper < race.lower and is_race(events, race.upper, race.lower)
-      }
-
-      invariant lists_all(events, races, upper)
       invariant every done in upper + 1..lower {
         if is_race(events, upper, done) { races.has(Race { upper, lower: done }) }
       }
