@@ -187,7 +187,7 @@ fn Diagram.add_arrow(edit self, from: Place, to: Place, label: Label) -> List<Ev
   var draft = copy @events
   insert(edit draft, start.row, send)
   insert(edit draft, receive_row, receive)
-  proof edits.arrows_stay_whole(self, draft, send, receive)
+  proof edits.arrow_makes_draft(self, draft, send, receive)
   prove edits.with_id(draft, send.id) == send and edits.with_id(draft, receive.id) == receive
   prove edits.has_new_arrow(@events, draft, [send.id, receive.id], from, to, label)
   proof edits.draft_decides(self, :add_arrow(from, to, label), edits.Outcome {
@@ -225,9 +225,7 @@ fn Diagram.move(edit self, id: EventId, place: Place) {
   var draft = copy @events
   moved = Event { ..draft.remove(from), service: gap.service }
   draft.insert(to, moved)
-  prove draft[to].id == @events[from].id and draft[to].kind == @events[from].kind
-  prove every event in @events { event == @events[from] or draft.has(event) }
-  prove every event in draft { event == draft[to] or @events.has(event) }
+  proof edits.move_makes_draft(self, draft, from, to)
   prove edits.is_moved(@events, draft, id, place)
   proof edits.draft_decides(self, :move(id, place), edits.Outcome { events: draft, ids: [] })
   @events = @with_rows_assigned(draft, to)

@@ -1,6 +1,55 @@
 // Carries what is known of an edit's draft over to any other way of giving it rows.
 part of edits
 
+// ## A draft is fit to be given rows
+
+pub proof fn arrow_makes_draft(before: Diagram, draft: [Event], send: Event, receive: Event) {
+  require is_arrow(send, receive), Int(send.id) == before.next_id
+  require ids_differ(draft), draft.has(send), draft.has(receive)
+  require every event in before.events { draft.has(event) }
+  require every event in draft {
+    event == send or event == receive or before.events.has(event)
+  }
+
+  require every a in before.events {
+    every b in before.events {
+      is_above(draft, a.id, b.id) == is_above(before.events, a.id, b.id)
+    }
+  }
+
+  claim is_draft(draft, row(draft, receive.id))
+  claim arrows_are_whole(draft)
+}
+
+pub proof fn move_makes_draft(before: Diagram, draft: [Event], from: Size, to: Size) {
+  require from < before.events.size, to < draft.size
+  require draft.without(to) == before.events.without(from)
+  require draft[to].id == before.events[from].id, draft[to].kind == before.events[from].kind
+  claim is_draft(draft, to)
+  claim arrows_are_whole(draft)
+  claim every at in 0..before.events.size {
+    row(before.events, before.events[at].id) == at
+      and row(draft, before.events[at].id) == shifted(at, from, to)
+  }
+
+  // These say where each of the other events came from and went, which saves a long search.
+  prove every at in 0..draft.size {
+    if at != to { draft[at] == before.events[shifted(at, to, from)] }
+  }
+
+  prove every at in 0..draft.size {
+    if at != from { draft.has(before.events[at]) }
+  } by {
+    prove before.events[at] == draft[shifted(at, from, to)]
+  }
+}
+
+// Where the event on row `at` ends up when the one on row `from` moves to row `to`.
+pub spec fn shifted(at: Int, from: Int, to: Int) -> Int {
+  if at == from { return to }
+  if from < at <= to { at - 1 } else if to <= at < from { at + 1 } else { at }
+}
+
 // ## Assigning rows doesn't undo an edit
 
 proof fn still_keeps_others(before: [Event], draft: [Event], after: [Event], ids: [EventId]) {
@@ -45,20 +94,13 @@ pub proof fn still_has_arrow(
 ) {
   require has_new_arrow(before, draft, ids, from, to, label), same_lines(draft, after)
   claim has_new_arrow(before, after, ids, from, to, label)
+  claim every id: EventId {
+    if has_id(after, id) { has_id(before, id) or ids.has(id) }
+  }
 
   still_keeps_others(before, draft, after, ids)
   is_still_placed(before, draft, after, ids[0], from)  // the send
   is_still_placed(before, draft, after, ids[1], to)    // the receive
-}
-
-pub proof fn arrows_stay_whole(before: Diagram, after: [Event], send: Event, receive: Event) {
-  require are_one_arrow(send, receive), after.has(send), after.has(receive)
-  require every event in before.events { after.has(event) }
-  require every event in after {
-    event == send or event == receive or before.events.has(event)
-  }
-
-  claim arrows_are_whole(after)
 }
 
 // ## Nor do rows affect whether it makes a cycle

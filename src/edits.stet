@@ -4,8 +4,9 @@ part edit_lemmas
 
 import ./chains { Chain, comes_before, has_cycle, is_chain }
 import ./diagram { Access, Diagram, Edit, Place }
-import ./event { are_one_arrow, arrows_are_whole, Event, EventId, ids_differ, Kind }
+import ./event { are_one_arrow, arrows_are_whole, Event, EventId, ids_differ, is_arrow, Kind }
 import ./names { Label, Name, names_differ }
+import ./rows { is_draft }
 
 // `after` is `before` with this edit made and nothing else, and `ids` are the events that it added.
 pub spec fn is_done(before: Diagram, after: Diagram, change: Edit, ids: [EventId]) -> Bool {
