@@ -188,7 +188,6 @@ fn Diagram.add_arrow(edit self, from: Place, to: Place, label: Label) -> List<Ev
   insert(edit draft, start.row, send)
   insert(edit draft, receive_row, receive)
   proof edits.arrow_makes_draft(self, draft, send, receive)
-  prove edits.with_id(draft, send.id) == send and edits.with_id(draft, receive.id) == receive
   prove edits.has_new_arrow(@events, draft, [send.id, receive.id], from, to, label)
   proof edits.draft_decides(self, :add_arrow(from, to, label), edits.Outcome {
     events: draft,

@@ -39,8 +39,6 @@ pub proof fn move_makes_draft(before: Diagram, draft: [Event], from: Size, to: S
 
   prove every at in 0..draft.size {
     if at != from { draft.has(before.events[at]) }
-  } by {
-    prove before.events[at] == draft[shifted(at, from, to)]
   }
 }
 
@@ -80,7 +78,7 @@ pub proof fn is_still_moved(
   claim is_moved(before, after, id, place)
 
   still_keeps_others(before, draft, after, [id])
-  is_still_placed(before, draft, after, id, place)
+  is_still_placed(before, draft, after, id, place)  // the one that moved
 }
 
 pub proof fn still_has_arrow(

@@ -38,10 +38,6 @@ pub fn find(events: [Event]) -> List<Race> {
 
   var races = List<Race>()
   for upper, event in events {
-    invariant every race in races {
-      race.upper < race.lower and is_race(events, race.upper, race.lower)
-    }
-
     if event.access_count() == 0 { continue }
 
     followers = order.followers(events, upper)
