@@ -84,27 +84,43 @@ Replies come in the order of their commands, and updates come only between them.
 A diagram holds up to 32 services, 1,000 events, and 500 reads and writes. A name is 1 to 32 of `a-z 0-9 - _ .`, a label is at most 120 bytes, and a line is at most 1,024.
 
 ## What's proved, and what's tested
-Proved, for every diagram that any edits can make:
+### Proved
+These hold for every diagram that any edits can make.
+
+Order and races:
 - No event comes before itself.
 - Every arrow has both its ends, and arrives on a lower row than it leaves.
-- A race is found exactly when two unordered events touch the same data and at least one writes.
+- A race is found exactly when two unordered events touch the same data and at least one writes. Each pair is found once, with just the data that it races on, and no name twice.
 - A chain is found exactly when one event comes before the other, and each of its links is in the diagram. So if one event writes what another uses, there's either a race or a chain, and never both.
-- Assigning rows never loses or changes an event, or reorders a service's line. It only refuses when the edit really makes a cycle.
-- A refused edit leaves the diagram as it was.
+- `why` answers for any two different events in the diagram. Its reply begins `ok ordered` if either comes before the other, `ok race` if they race, and `ok unordered` otherwise.
+- For the picture, each arrow is given a lane from its send's row to its own receive's, which no other arrow has on those rows.
 
-Only tested:
-- Reading commands, putting an event where it was asked for, and turning the rows, races and chains into replies and pictures. Thousands of random edits are compared with a slow model.
-- Watchers end up with the same diagram, and never go back to an older one, even when five edit at once.
-- An edit that got `ok` survives a crash or a power failure.
+Edits:
+- An edit is accepted exactly when it's valid: all that it names is there, it keeps within the quotas, and it makes no cycle. Also, a new service needs a new name, a dropped one has to be empty, an event can't move next to itself, and `clear` needs something to clear.
+- An edit is refused as a cycle exactly when it's otherwise valid, and making it would have an event come before itself. The chain that's found is such a cycle.
+- An accepted edit does what was asked and nothing else. A new or moved event is at the place that was named. Every other event keeps its ID, service, label, reads and writes, and its order on its line, though its row may change.
+- A refused edit leaves the diagram and its version as they were. An accepted one adds 1 to the version.
+- No two events share an ID, and a removed event's ID is never used again.
+
+### Only tested
+The proofs start at a command that has been parsed. Apart from the first words of `why`'s reply, they stop before an answer is turned into text, and they don't cover connections or the disk.
+- Reading commands, choosing any error other than `cycle`, and writing out IDs, chains, races and views. 8,500 random edits of every kind are compared with a slow model, including ones that name what has been removed.
+- Drawing the picture. A test follows each arrow's strokes from its send to its receive, in all of the model's pictures, for any three arrows among three services, and in tangles of sixty.
+- Which rows events on different lines get, beyond arrows pointing down. This has only a few examples.
+- Watchers end up with the same diagram, and never go back to an older one, even when five edit at once. Nobody sees an edit before it's saved.
+- An edit that got `ok` survives a crash or a power failure, and so does the count of IDs.
 - The largest diagram works over real sockets, with 20 watchers.
 
-The proofs are about calls that finish. An index or a sum that isn't proved to be in range is checked at run time.
+### Checked at run time
+- The proofs are about calls that finish. `why` and the search for races are proved not to panic. Elsewhere, an index or a sum that isn't proved to be in range, such as the next ID, is checked as it runs.
+- A diagram that's read from disk is checked: its arrows are whole and point down, its events' services exist, its IDs are below the next one, and it has no ID or service twice, nor a name twice in one event's reads or writes.
 
 ## The files in src/
 | File | What it's for |
 |-|-|
 | names, event, diagram | The diagram and its edits |
 | chains | What "comes before" means, for the claims |
+| edits, edit_lemmas | What each edit should do and when it's valid, for the claims |
 | order, rows, races | Finding chains, assigning rows and finding races |
 | protocol, refusal, queries | Commands and replies |
 | views, picture, mirror | Showing the diagram, once for all clients |
