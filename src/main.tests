@@ -74,6 +74,18 @@ test "a client that never joins, or never finishes a line, is closed" {
   })
 }
 
+test "an engineer whose client sends each key may take over 30 seconds to type a line" {
+  with_server(() => {
+    join("ann")
+    _ = send("ann", "service web")
+    for key in "step web check that the basket is still in stock".bytes {
+      expect write_bytes("ann", [key], 1s).bytes().utf8_lossy() == ""
+    }
+
+    expect send("ann", "") == "ok 1\n"
+  })
+}
+
 test "an edit that's cut off when its connection closes isn't run" {
   with_server(() => {
     _ = send("ann", "join ann {each("off", "picture")}")
