@@ -86,6 +86,46 @@ test "an engineer whose client sends each key may take over 30 seconds to type a
   })
 }
 
+type Typist = joining | editing | watching
+
+// Ann pauses before each piece of a line, and Bob edits in the middle of each pause.
+test "however a line is paced, only a long stall in it or a late join closes the connection" {
+  typist = each(Typist.all)
+  pauses = [each(1s, 45s, 70s), each(4s, 26s, 34s), each(4s, 26s, 34s), each(26s, 34s)]
+  pieces = if typist is :joining {
+    ["jo", "in a", "nn", " off\n"]
+  } else {
+    ["st", "ep", " web", "\n"]
+  }
+
+  with_server(() => {
+    join("bob")
+    _ = send("bob", "service web")
+    _ = match typist {
+      :joining => write_bytes("ann", "", 100ms)
+      :editing => write_bytes("ann", "join ann off\n", 1s)
+      :watching => write_bytes("ann", "join ann races\n", 1s)
+    }
+
+    var elapsed = 0s
+    for i, pause in pauses {
+      wait(pause / 2)
+      expect send("bob", "service s{i}") == "ok\n"
+      wait(pause / 2)
+      elapsed += pause
+
+      is_late = (i > 0 and pause > 30s) or (typist is :joining and elapsed > 1m)
+      heard = write_bytes("ann", "", 100ms)
+      expect heard.is_closed() == is_late
+      expect heard.bytes().ends_with("bye you took too long\n") == is_late
+      if is_late { return }
+
+      reply = write_bytes("ann", pieces[i], 100ms).bytes()
+      expect if i < pieces.size - 1 { reply.is_empty() } else { reply.starts_with("ok") }
+    }
+  })
+}
+
 test "an edit that's cut off when its connection closes isn't run" {
   with_server(() => {
     _ = send("ann", "join ann {each("off", "picture")}")
