@@ -1,6 +1,8 @@
 // These tests run the real main on a simulated network, disk and clock.
 import tasks
-import server/scenarios { power_loss, send_sigterm, set_disk_fault, start, wait, write_bytes }
+import server/scenarios {
+  power_loss, send_sigterm, set_disk_fault, start, wait, write_bytes, write_bytes_until,
+}
 import ./helpers
 import ./state { State }
 
@@ -126,6 +128,17 @@ test "however a line is paced, only a long stall in it or a late join closes the
   })
 }
 
+test "a line that arrives while the server is busy with earlier ones hasn't stalled" {
+  with_server(() => {
+    _ = send("ann", "join ann {each("off", "races")}")
+    _ = send("ann", "service web")
+    set_disk_fault(:slow(4s))
+    _ = write_bytes("ann", "{"step web\n".repeat(10)}step ", 1s)
+    replies = write_bytes_until("ann", "web\n", 1m, _ => false)
+    expect replies.bytes().contains("ok 11\n") and not replies.is_closed()
+  })
+}
+
 test "an edit that's cut off when its connection closes isn't run" {
   with_server(() => {
     _ = send("ann", "join ann {each("off", "picture")}")
@@ -139,9 +152,9 @@ test "an edit that's cut off when its connection closes isn't run" {
 
 test "an engineer may stay silent, and is told when the server stops" {
   with_server(() => {
-    join("ann")
+    _ = send("ann", "join ann {each("off", "races")}")
     wait(8h, jumps: 10)
-    expect send("ann", "service cart") == "ok\n"
+    expect send("ann", "watch off\nservice cart") == "ok\nok\n"
     send_sigterm()
     expect receive("ann") == "bye the server is stopping\n"
   })

@@ -1,6 +1,7 @@
 // Handles one connection. Nobody hears of an edit, even its author, until it's on disk.
 import error
 import net
+import tasks
 import server/listener
 import server/rules
 import ./diagram { Edit }
@@ -12,11 +13,12 @@ import ./refusal { Refusal }
 import ./state { database }
 
 const max_line_size = 1_024
+const time_to_join = 1m
 
 pub const options: listener.Options = listener.Options {
   files_per_connection: 0,
   memory_per_connection: 12 << 20,  // the picture of the largest diagram
-  request_read_timeout: 30s,
+  read_timeout: 30s,  // for a stall within a line, which someone may be typing key by key
   shutdown_timeout: 4s,
 }
 
@@ -25,7 +27,7 @@ type Session { name: Name, view: View?, shown: Int? = none, has_quit: Bool = fal
 
 pub fn handle_connection(edit connection: listener.Connection) {
   connection.mark_idle()
-  first_line = connection.read_line(max_line_size)
+  first_line = tasks.limit_waits(time_to_join, () => connection.read_line(max_line_size))
 
   // A client that doesn't join may be speaking another protocol, so its later lines mustn't run.
   join = protocol.parse_join(protocol.to_text(first_line)) catch refusal {
