@@ -388,6 +388,35 @@ fn expect_right_reason(model: Model, a: Int, b: Int, reply: Str) {
   expect [ids[0], ids[ids.size - 1]].sorted() == [a, b].sorted()
 }
 
+fn ids_by_row(state: State) -> List<Int> { state.diagram.events.map(event => Int(event.id)) }
+
+// An event only loses its place to another if it's the one that was moved, or has to follow a
+// receive that was lowered to just below its send. Returns whether one was lowered.
+fn expect_steady_rows(model: Model, command: Str, before: [Int], after: [Int]) -> Bool {
+  moved = if command.words().list()[..] is ["move", id, _] { number(id) } else { 0 }
+  kept = after.filter(id => before.has(id) and id != moved)
+  was = before.filter(id => kept.has(id))
+  if kept == was { return false }
+
+  edited = if command.starts_with("arrow ") { model.next_id - 1 } else { moved }
+  (send, receive) = model.arrows.keys().first_where(((from, to)) => edited == from or edited == to)
+    else panic("rows changed after {command}")
+  row = after.find(send) else panic("a send has no row")
+  expect after[row + 1] == receive
+
+  order = model.order()
+  for at, upper in was {
+    for lower in was[at + 1..] {
+      if kept.find(upper) is some(a) and kept.find(lower) is some(b) and a > b {
+        expect upper == receive or order.has((receive, upper))
+        expect lower != receive and not order.has((receive, lower))
+      }
+    }
+  }
+
+  true
+}
+
 fn race_lines(view: Str) -> Text {
   view.lines().filter(line => line.starts_with("race ")).join("\n")
 }
@@ -401,7 +430,7 @@ const kinds_to_reach: List<Text> = [
   "service ok", "service exists", "service missing", "drop ok", "drop busy", "drop missing",
   "step missing", "arrow missing", "arrow cycle", "move missing", "move cycle", "remove missing",
   "label missing", "read missing", "write missing", "clear missing", "clear ok",
-  "race on x", "race on y", "race on x y",
+  "race on x", "race on y", "race on x y", "receive lowered",
 ]
 
 test "random edits agree with the model" {
@@ -412,6 +441,7 @@ test "random edits agree with the model" {
     for _ in 0..85 {
       var edited = copy model
       exchange = edited.random_edit(edit rng)
+      rows_before = ids_by_row(state)
       reply = run(edit state, exchange.command)
       seen.increment(kind_of(exchange.command, reply))
       if edited.order().any(((a, b)) => a == b) {
@@ -419,6 +449,10 @@ test "random edits agree with the model" {
       } else {
         expect reply == exchange.reply
         model = edited
+      }
+
+      if expect_steady_rows(model, exchange.command, rows_before, ids_by_row(state)) {
+        seen.increment("receive lowered")
       }
 
       expect_same_layout(model, run(edit state, "layout"))
