@@ -1,10 +1,11 @@
 # Notes
 
 ## Open questions
-- **Who may join?** SPEC.md has no accounts, so anyone who can reach the port may read and edit, under any name. So listen only on this machine or a trusted network.
+- **Who may join?** SPEC.md has no accounts, so anyone who can reach the port may read and edit, under any name, and there's no undo. So listen only on this machine or a trusted network.
 - **Is there more than one diagram?** SPEC.md speaks of one, so a server has one. For another, run a second server with its own data folder.
-- **Does a service do one thing at a time?** It's taken to, so two events on the same line never race. Draw a service's concurrent workers as separate services.
+- **Does a service do one thing at a time?** It's taken to, so two events on the same line never race. That goes for two receives as well, even if their messages could really arrive in either order. Draw a service's concurrent workers as separate services.
 - **Do messages between two services arrive in the order they were sent?** That isn't assumed, so arrows may cross.
+- **Should each edit in a paste be confirmed at once?** Replies to lines that arrive together are sent together, so a crash can leave hundreds of edits saved but unconfirmed. Confirming each would leave just one in doubt. But a script that hangs up without reading would then lose almost all of its edits, where now it loses only the end of a long paste.
 
 ## Rules that must always hold
 1. No combination of accepted edits makes an event come before itself.
@@ -26,4 +27,4 @@
 - `why` takes its events in either order. Its chain may not be the shortest.
 - A line has to be UTF-8, with no control characters, not even tabs. After joining, a blank line gets no reply. A run of spaces in a label becomes one.
 - A watcher is sent its view as soon as it starts watching. If it falls behind, it skips to the newest version.
-- A connection is closed if it doesn't begin with `join` within a minute, sends a line that's too long, stalls for 30 seconds partway through one, or leaves the server unable to send for a minute. An engineer who has joined may stay silent for any time.
+- A connection is closed if it doesn't begin with `join` within a minute, sends a line that's too long, stalls for 30 seconds partway through one, or leaves the server unable to send for a minute. An engineer who has joined may stay silent between lines for any time, and may take any time over a line that doesn't stall.

@@ -6,7 +6,7 @@ stet build
 tmp/main --listen 127.0.0.1:7070 --data data
 ```
 
-The diagram is saved in the `--data` folder. There are no accounts, so anyone who can reach the port may edit.
+The diagram is saved in the `--data` folder. There are no accounts, so anyone who can reach the port may edit. Under a memory limit, allow 24 MB for each connection, or later ones are told that the server is full.
 
 ## A session
 Connect with anything that sends lines over TCP, such as `nc`. Here `>` marks what Ann types. She joins with `off` to keep this short. With just `join ann`, she'd be sent the picture whenever anyone edits.
@@ -106,9 +106,10 @@ Edits:
 The proofs start at a command that has been parsed. Apart from the first words of `why`'s reply, they stop before an answer is turned into text, and they don't cover connections or the disk.
 - Reading commands, choosing any error other than `cycle`, and writing out IDs, chains, races and views. 8,500 random edits of every kind are compared with a slow model, including ones that name what has been removed.
 - Drawing the picture. A test follows each arrow's strokes from its send to its receive, in all of the model's pictures, for any three arrows among three services, and in tangles of sixty.
-- Which rows events on different lines get, beyond arrows pointing down. This has only a few examples.
+- Which rows events on different lines get, beyond arrows pointing down. The random edits check that an event is only lowered past another when it has to be.
 - Watchers end up with the same diagram, and never go back to an older one, even when five edit at once. Nobody sees an edit before it's saved.
 - An edit that got `ok` survives a crash or a power failure, and so does the count of IDs.
+- A connection is closed for a stall or a late join, and not for slow typing.
 - The largest diagram works over real sockets, with 20 watchers.
 
 ### Checked at run time
