@@ -1,11 +1,7 @@
 # Notes
 
 ## Open questions
-- **Who may join?** SPEC.md has no accounts, so anyone who can reach the port may read and edit, under any name, and there's no undo. So listen only on this machine or a trusted network.
-- **Is there more than one diagram?** SPEC.md speaks of one, so a server has one. For another, run a second server with its own data folder.
-- **Does a service do one thing at a time?** It's taken to, so two events on the same line never race. That goes for two receives as well, even if their messages could really arrive in either order. Draw a service's concurrent workers as separate services.
-- **Do messages between two services arrive in the order they were sent?** That isn't assumed, so arrows may cross.
-- **Should each edit in a paste be confirmed at once?** Replies to lines that arrive together are sent together, so a crash can leave hundreds of edits saved but unconfirmed. Confirming each would leave just one in doubt. But a script that hangs up without reading would then lose almost all of its edits, where now it loses only the end of a long paste.
+- **In "A is R's send, or comes before it", is "it" the send?** It's taken to be. A is above R on their line, so it always comes before R, and the other reading would flag nothing.
 
 ## Rules that must always hold
 1. No combination of accepted edits makes an event come before itself.
@@ -15,8 +11,22 @@
 5. An edit does what I asked and nothing else. Assigning rows never reorders a service's line, and a refused edit changes nothing.
 6. Everyone who is watching ends up seeing the same diagram, and it never goes back to an older one.
 7. An edit that I was told is `ok` is still there after a crash.
+8. A hazard is flagged exactly when this rule says so, once for each pair, and no pair is both a hazard and a race. An event's trigger is the nearest receive at or above it on its line. Events A and B, with A above B on one line, are a hazard when they touch the same data, at least one writes it, and B's trigger R is below A, unless:
+   - A is R's send, or comes before that send;
+   - R is held; or
+   - R's channel is in order, and an earlier receive on that channel is A's trigger, or is held and below A.
+9. No combination of accepted edits has one message overtake another on a channel that's in order.
+10. `hold` and `fifo` never change a row, a chain or a race.
 
 ## Other rules
+- A server has one diagram, and there's no undo.
+- A service does one thing at a time, so two events on its line never race. Draw its concurrent workers as separate services.
+- Arrows may cross, except on a channel that's in order.
+- A message's channel goes by the lines that its ends are on now, so moving an end to another line changes its channel.
+- `error overtake` names one pair of sends, even if more would cross. A refused arrow gets no IDs, so its send is called "the new send".
+- `hold ID off` is refused for a step or a send, just as `on` is.
+- Channels are listed in ASCII order, so `-`, `.`, digits and `_` come before letters.
+- Replies to lines that arrive together are sent together, so a crash during a paste can leave many edits saved but unconfirmed.
 - Edits take effect one at a time, in the order that the server gets to them. Of two that together make a cycle, the later is refused.
 - An ID is never used again, so an edit that names an event that someone has just removed is refused.
 - Each event has a row to itself. If an arrow would point up, its receive is lowered to just below its send, along with what has to follow it.
