@@ -61,6 +61,7 @@ pub type Edit =
   | remove(EventId)
   | mark(id: EventId, access: Access, names: List<Name>)
   | clear(id: EventId, name: Name)
+  | hold(id: EventId, is_on: Bool)
 
 // Returns the IDs of the events that it added.
 pub fn Diagram.apply(edit self, change: Edit) -> List<EventId> fails Refusal {
@@ -82,6 +83,7 @@ pub fn Diagram.apply(edit self, change: Edit) -> List<EventId> fails Refusal {
     :remove(id) => @remove(id)
     :mark(id, access, names) => @mark(id, access, names)
     :clear(id, name) => @clear(id, name)
+    :hold(id, is_on) => @hold(id, is_on)
   }
 
   []
@@ -314,4 +316,15 @@ fn Diagram.clear(edit self, id: EventId, name: Name) {
   if not @events[row].touches(name) { fail Refusal.not_touched(id, name) }
   @events[row].reads.retain(other => other != name)
   @events[row].writes.retain(other => other != name)
+}
+
+// ## The cures for hazards
+
+fn Diagram.hold(edit self, id: EventId, is_on: Bool) {
+  claim succeeds == edits.can_hold(old @events, id)
+  claim if succeeds { edits.has_hold_set(old @events, @events, id, is_on) }
+
+  row = @row_of(id)
+  if @events[row].kind is not :receive { fail Refusal.not_a_receive(id) }
+  @events[row].is_held = is_on
 }

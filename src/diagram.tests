@@ -148,3 +148,30 @@ test "an arrow needs room for both ends" {
   for _ in 0..999 { _ = run(edit state, "step a") }
   expect run(edit state, "arrow a a") == "error quota a diagram has at most 1000 events"
 }
+
+// ## Held receives
+
+test "only a receive can be held" {
+  var state = drawn("service a; service b; arrow a b; step a")
+  switch = each("on", "off")
+  expect run(edit state, "hold 1 {switch}") == "error kind event 1 isn't a receive"
+  expect run(edit state, "hold 3 {switch}") == "error kind event 3 isn't a receive"
+  expect run(edit state, "hold 9 {switch}") == "error missing there's no event 9"
+  expect run(edit state, each("hold 2", "hold 2 yes")) == "error syntax write: hold ID on|off"
+  expect state.version == 4
+
+  for _ in 0..2 { expect run(edit state, "hold 2 {switch}") == "ok" }
+  expect state.version == 6
+}
+
+test "held receives are listed by row, and the mark moves and is removed with its event" {
+  var state = drawn("service a; service b; arrow a b; arrow a b; write 2 x; hold 4 on; hold 2 on")
+  expect run(edit state, "layout").ends_with("\nwrites 2 x\nheld 2\nheld 4\nend")
+  expect run(edit state, "move 2 a") == "ok"
+  expect run(edit state, "layout").ends_with("\nwrites 2 x\nheld 4\nheld 2\nend")
+  expect run(edit state, "picture").contains(" (from 1, held) [writes x]\n")
+  expect run(edit state, "remove 1") == "ok"
+  expect run(edit state, "layout").ends_with("\narrow 3 4\nheld 4\nend")
+  expect run(edit state, "hold 4 off") == "ok"
+  expect run(edit state, "layout").ends_with("\narrow 3 4\nend")
+}

@@ -34,6 +34,7 @@ spec fn is_outcome(before: [Event], after: [Event], change: Edit, ids: [EventId]
     :remove(id) => is_removed(before, after, id)
     :mark(id, access, added) => is_marked(before, after, id, access, added)
     :clear(id, name) => is_cleared(before, after, id, name)
+    :hold(id, is_on) => has_hold_set(before, after, id, is_on)
   }
 }
 
@@ -67,6 +68,7 @@ pub spec fn is_allowed(diagram: Diagram, change: Edit) -> Bool {
     :relabel(id, _) | :remove(id) => has_id(events, id)
     :mark(id, access, added) => can_mark(events, id, access, added)
     :clear(id, name) => can_clear(events, id, name)
+    :hold(id, _) => can_hold(events, id)
   }
 }
 
@@ -131,6 +133,15 @@ pub spec fn is_removed(before: [Event], after: [Event], id: EventId) -> Bool {
 pub spec fn is_relabeled(before: [Event], after: [Event], id: EventId, label: Label) -> Bool {
   at = row(before, id)
   at >= 0 and after == before.with_item_at(at, Event { ..before[at], label })
+}
+
+pub spec fn can_hold(events: [Event], id: EventId) -> Bool {
+  with_id(events, id) is some(event) and event.kind is :receive
+}
+
+pub spec fn has_hold_set(before: [Event], after: [Event], id: EventId, is_held: Bool) -> Bool {
+  at = row(before, id)
+  at >= 0 and after == before.with_item_at(at, Event { ..before[at], is_held })
 }
 
 // The names that are new go at the end.

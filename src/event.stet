@@ -15,6 +15,7 @@ pub data Event {
   label: Label = "",
   reads: List<Name> = [],
   writes: List<Name> = [],
+  is_held: Bool = false,  // A held receive's message waits until everything above it is done.
 }
 
 pub fn Event.touches(self, name: Name) -> Bool { @reads.has(name) or @writes.has(name) }

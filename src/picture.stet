@@ -156,7 +156,7 @@ fn caption(events: [Event], row: Size, is_racing: Bool) -> Text {
   var parts = List<Text>()
   if not event.label.is_empty() { parts.push(event.label) }
   if events.first_where(other => is_arrow(other, event)) is some(send) {
-    parts.push("(from {send.id})")
+    parts.push(if event.is_held { "(from {send.id}, held)" } else { "(from {send.id})" })
   }
 
   if not event.reads.is_empty() { parts.push("[reads {event.reads.join(", ")}]") }

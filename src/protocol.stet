@@ -22,6 +22,7 @@ pub table Command | usage: Str                       | purpose: Str {
   read            | "read ID DATA..."                | "say that an event reads some data"
   write           | "write ID DATA..."               | "say that an event writes some data"
   clear           | "clear ID DATA"                  | "say that it does neither"
+  hold            | "hold ID on|off"                 | "say whether a receive waits until everything above it is done"
   races           | "races"                          | "list the races"
   why             | "why ID ID"                      | "show the chain that orders two events"
   picture         | "picture"                        | "draw the diagram"
@@ -63,6 +64,7 @@ pub fn parse(line: Str) -> Request fails Refusal {
     ["read", id, _, ..] => :change(:mark(parse_id(id), :read, words[2..].map(parse_name)))
     ["write", id, _, ..] => :change(:mark(parse_id(id), :write, words[2..].map(parse_name)))
     ["clear", id, name] => :change(:clear(parse_id(id), parse_name(name)))
+    ["hold", id, "on" | "off"] => :change(:hold(parse_id(id), words[2] == "on"))
     ["why", one, other] => :ask(:why(parse_id(one), parse_id(other)))
     [word] if View.from_name(word) is some(view) => :show(view)
     ["watch", view] => :watch(parse_watched(view))

@@ -3,7 +3,7 @@ import ./state { State }
 
 const arguments: List<Text> = [
   "", "a", "B", "nobody", "0", "1", "3", "9223372036854775807", "-1", "before", "before:1",
-  "after:3", "after:9", ":", "é",
+  "after:3", "after:9", ":", "é", "on", "off",
 ]
 
 fn small_diagram() -> State { drawn("service a; service b; arrow a b; step b; write 1 a") }

@@ -18,6 +18,7 @@ pub type Refusal =
   | service_exists(Name)
   | service_busy(Name)
   | same_event
+  | not_a_receive(EventId)
   | cycle(chain: List<Text>)
   | too_many(limit: Int, things: Text)
 
@@ -39,6 +40,7 @@ pub fn Refusal.message(self) -> Text {
     :service_exists(name) => "exists there's already a service {name}"
     :service_busy(name) => "busy {name} still has events"
     :same_event => "itself name two different events"
+    :not_a_receive(id) => "kind event {id} isn't a receive"
     :cycle(chain) => "cycle an event would come before itself: {chain.join(" -> ")}"
     :too_many(limit, things) => "quota a diagram has at most {limit} {things}"
   }

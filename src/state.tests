@@ -14,6 +14,7 @@ data Model {
   reads: Set<(Int, Text)> = Set(),
   writes: Set<(Int, Text)> = Set(),
   labels: Map<Int, Text> = Map(),
+  held: Set<Int> = Set(),
   next_id: Int = 1,
 }
 
@@ -95,10 +96,11 @@ data Exchange { command: Text, reply: Text = "ok" }
 // Makes a random edit, even if that makes a cycle.
 fn Model.random_edit(edit self, edit rng: random.Rng) -> Exchange {
   if @services.is_empty() { return @add_service(edit rng) }
-  match rng.below(12) {
+  match rng.below(13) {
     0 => @add_service(edit rng)
     1 => @drop_service(edit rng)
     2 => @stale_edit(edit rng)
+    3 => @hold(edit rng)
     else => @edit_events(edit rng)
   }
 }
@@ -141,6 +143,26 @@ fn Model.drop_service(edit self, edit rng: random.Rng) -> Exchange {
   Exchange { command }
 }
 
+fn Model.send_of(self, id: Int) -> Int? {
+  @arrows.keys().first_where(((_, receive)) => receive == id).map(((send, _)) => send)
+}
+
+fn random_switch(edit rng: random.Rng) -> Text {
+  if rng.below(3) == 0 { "off" } else { "on" }
+}
+
+fn Model.hold(edit self, edit rng: random.Rng) -> Exchange {
+  id = rng.choice(@ids()) else return @add_arrow(edit rng)
+  switch = random_switch(edit rng)
+  command = "hold {id} {switch}"
+  if @send_of(id) is none {
+    return Exchange { command, reply: "error kind event {id} isn't a receive" }
+  }
+
+  _ = if switch == "on" { @held.add(id) } else { @held.swap_remove(id) }
+  Exchange { command }
+}
+
 // An edit that names a service or an event that has been removed, or was never there.
 fn Model.stale_edit(self, edit rng: random.Rng) -> Exchange {
   service = random_service(edit rng)
@@ -148,14 +170,15 @@ fn Model.stale_edit(self, edit rng: random.Rng) -> Exchange {
 
   gone = List.filled_by(@next_id + 1, id => id).filter(id => not @ids().has(id))
   id = gone[rng.below(gone.size)]
-  command = match rng.below(8) {
+  command = match rng.below(9) {
     0 => "move {id} {@random_spot(edit rng).word}"
     1 => "remove {id}"
     2 => "label {id} late"
     3 => "read {id} x"
     4 => "write {id} x"
     5 => "clear {id} x"
-    6 => @command_at("before:{id}", edit rng)
+    6 => "hold {id} on"
+    7 => @command_at("before:{id}", edit rng)
     else => @command_at("after:{id}", edit rng)
   }
 
@@ -241,7 +264,7 @@ fn number(word: Str) -> Int { word.to_int() else panic("not a number: {word}") }
 fn expect_same_layout(model: Model, layout: Str) {
   var services = List<Text>(), lines = List<List<Int>>(), rows = Map<Int, Int>()
   var arrows = Set<(Int, Int)>(), races = List<(Int, Int, List<Text>)>()
-  var reads = List<(Int, Text)>(), writes = List<(Int, Text)>()
+  var reads = List<(Int, Text)>(), writes = List<(Int, Text)>(), held = List<Int>()
   for line in layout.lines() {
     words = line.words().list()
     match words[..] {
@@ -263,6 +286,7 @@ fn expect_same_layout(model: Model, layout: Str) {
           and top < bottom
         arrows.add((number(send), number(receive)))
       }
+      ["held", id] => held.push(number(id))
       ["race", one, other, ..] => {
         (a, b) = (number(one), number(other))
         expect rows.get(a) is some(top) and rows.get(b) is some(bottom) and top < bottom
@@ -277,6 +301,7 @@ fn expect_same_layout(model: Model, layout: Str) {
   expect arrows == model.arrows
   expect reads.sorted() == model.reads.keys().filter(((id, _)) => rows.has(id)).sorted()
   expect writes.sorted() == model.writes.keys().filter(((id, _)) => rows.has(id)).sorted()
+  expect held == rows.keys().filter(id => model.held.has(id))
   expect races.sorted() == model.races()
 }
 
@@ -316,7 +341,9 @@ fn expect_same_picture(model: Model, picture: Str) {
 fn Model.caption(self, id: Int, is_racing: Bool) -> Text {
   var text: Text = @labels.get(id) else ""
   for (send, receive) in @arrows {
-    if receive == id { text.add(" (from {send})") }
+    if receive == id {
+      text.add(" (from {send}{if @held.has(id) { ", held" } else { "" }})")
+    }
   }
 
   reads = data_names.filter(name => @reads.has((id, name)))
@@ -431,6 +458,7 @@ const kinds_to_reach: List<Text> = [
   "step missing", "arrow missing", "arrow cycle", "move missing", "move cycle", "remove missing",
   "label missing", "read missing", "write missing", "clear missing", "clear ok",
   "race on x", "race on y", "race on x y", "receive lowered",
+  "hold ok", "hold kind", "hold missing",
 ]
 
 test "random edits agree with the model" {
@@ -438,7 +466,7 @@ test "random edits agree with the model" {
   for seed in 0..100 {
     var rng = random.new(seed), model = Model {}
     var state = drawn("service a; service b; service c; service d")
-    for _ in 0..85 {
+    for _ in 0..92 {
       var edited = copy model
       exchange = edited.random_edit(edit rng)
       rows_before = ids_by_row(state)

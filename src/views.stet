@@ -46,5 +46,9 @@ fn layout_lines(diagram: Diagram) -> Text {
     if not event.writes.is_empty() { text.add("writes {event.id} {event.writes.join(" ")}\n") }
   }
 
+  for event in diagram.events {
+    if event.is_held { text.add("held {event.id}\n") }
+  }
+
   text
 }
