@@ -1,6 +1,7 @@
 // The diagram, and the edits that it accepts. Only this module can change one.
 import server/store
 import ./chains { arrows_point_down, comes_before, has_cycle }
+import ./channels { Channel, has_overtake }
 import ./edits
 import ./event { are_one_arrow, arrows_are_whole, Event, EventId, ids_differ, marks_differ }
 import ./names { Label, Name, names_differ }
@@ -19,6 +20,7 @@ pub type Diagram {
   pub readonly services: List<Name> = [],  // from left to right
   pub readonly events: List<Event> = [],   // from top to bottom
   pub readonly next_id: Int = 1,
+  pub readonly in_order: Set<Channel> = Set(),
 }
   // **Rows.** Every arrow arrives on a lower row than it leaves.
   // allow(slow-guard): it's only read from the server's own store, and has at most max_events.
@@ -62,6 +64,7 @@ pub type Edit =
   | mark(id: EventId, access: Access, names: List<Name>)
   | clear(id: EventId, name: Name)
   | hold(id: EventId, is_on: Bool)
+  | fifo(channel: Channel, is_on: Bool)
 
 // Returns the IDs of the events that it added.
 pub fn Diagram.apply(edit self, change: Edit) -> List<EventId> fails Refusal {
@@ -84,6 +87,7 @@ pub fn Diagram.apply(edit self, change: Edit) -> List<EventId> fails Refusal {
     :mark(id, access, names) => @mark(id, access, names)
     :clear(id, name) => @clear(id, name)
     :hold(id, is_on) => @hold(id, is_on)
+    :fifo(channel, is_on) => @fifo(channel, is_on)
   }
 
   []
@@ -113,6 +117,7 @@ fn Diagram.drop_service(edit self, name: Name) {
 
   if @events.any(event => event.service == name) { fail Refusal.service_busy(name) }
   _ = @services.remove(@column_of(name))
+  @in_order.retain(channel => channel.from != name and channel.to != name)
 }
 
 // ## Events
@@ -256,6 +261,7 @@ fn Diagram.with_rows_assigned(self, draft: [Event], edited: Size) -> List<Event>
   }
 
   proof edits.same_cycle(draft, assigned)
+  @check_order(assigned, @in_order)
   assigned
 }
 
@@ -327,4 +333,28 @@ fn Diagram.hold(edit self, id: EventId, is_on: Bool) {
   row = @row_of(id)
   if @events[row].kind is not :receive { fail Refusal.not_a_receive(id) }
   @events[row].is_held = is_on
+}
+
+fn Diagram.fifo(edit self, channel: Channel, is_on: Bool) {
+  _ = @column_of(channel.from)
+  _ = @column_of(channel.to)
+  if is_on {
+    @check_order(@events, Set.of([channel]))
+    @in_order.add(channel)
+  } else {
+    @in_order.swap_remove(channel)
+  }
+}
+
+fn Diagram.check_order(self, events: [Event], in_order: Set<Channel>) {
+  found = channels.find_overtake(events, in_order) else return
+  fail Refusal.overtake(
+    fast: @send_in_refusal(events[found.fast.send]),
+    slow: @send_in_refusal(events[found.slow.send]),
+    channel: found.slow.channel,
+  )
+}
+
+fn Diagram.send_in_refusal(self, send: Event) -> Text {
+  if Int(send.id) < @next_id { "send {send.id}" } else { "the new send" }
 }

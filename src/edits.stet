@@ -26,7 +26,7 @@ spec fn services_after(services: [Name], change: Edit) -> [Name] {
 
 spec fn is_outcome(before: [Event], after: [Event], change: Edit, ids: [EventId]) -> Bool {
   match change {
-    :add_service(_, _) | :drop_service(_) => after == before
+    :add_service(_, _) | :drop_service(_) | :fifo(_, _) => after == before
     :add_step(place, label) => ids is [id] and has_new_step(before, after, id, place, label)
     :add_arrow(from, to, label) => has_new_arrow(before, after, ids, from, to, label)
     :move(id, place) => is_moved(before, after, id, place)
@@ -69,6 +69,7 @@ pub spec fn is_allowed(diagram: Diagram, change: Edit) -> Bool {
     :mark(id, access, added) => can_mark(events, id, access, added)
     :clear(id, name) => can_clear(events, id, name)
     :hold(id, _) => can_hold(events, id)
+    :fifo(channel, _) => services.has(channel.from) and services.has(channel.to)
   }
 }
 

@@ -225,6 +225,29 @@ test "each kind of edit survives a power failure, and so does the count of IDs" 
   })
 }
 
+test "holds and channels are counted, mirrored and saved, even if they're already so" {
+  with_server(() => {
+    join("ann")
+    _ = send("ann", "service a\nservice b\nservice db\narrow a b")
+    _ = send("watcher", "join watcher layout")
+    for i, line in ["hold 2 on", "hold 2 on", "fifo db a on", "fifo a b on"] {
+      expect send("ann", line) == "ok\n"
+      expect receive("watcher").starts_with("update layout {5 + i} ann: {line}\n")
+    }
+
+    layout = send("ann", "layout")
+    expect layout.starts_with("layout 8\n")
+    expect layout.ends_with("\narrow 1 2\nheld 2\nfifo a b\nfifo db a\nend\n")
+
+    if each(true, false) { power_loss() } else { send_sigterm() }
+    start([])
+    join("bob")
+    expect send("bob", "layout") == layout
+    expect send("bob", "drop db\nservice db\nremove 1") == "ok\nok\nok\n"
+    expect send("bob", "layout").ends_with("\nservice db\nfifo a b\nend\n")
+  })
+}
+
 // ## Mirroring
 
 // The last view in some text, without its heading.
@@ -325,6 +348,17 @@ test "of two arrows that together make a cycle, only one is accepted" {
     replies =
       simulate(only: [], () => tasks.map(edits, ((name, line)) => send(name, line))).sorted()
     expect replies[0].starts_with("error cycle") and replies[1] == "ok 3 4\n"
+  })
+}
+
+test "of a fifo and a move that together make an overtake, only one is accepted" {
+  with_server(() => {
+    for name in ["ann", "bob"] { join(name) }
+    _ = send("ann", "service a\nservice b\narrow a b\narrow a b")
+    edits = [("ann", "fifo a b on"), ("bob", "move 4 before:2")]
+    replies =
+      simulate(only: [], () => tasks.map(edits, ((name, line)) => send(name, line))).sorted()
+    expect replies[0].starts_with("error overtake") and replies[1] == "ok\n"
   })
 }
 

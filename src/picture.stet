@@ -1,5 +1,6 @@
 // Draws the diagram for a terminal. An arrow runs across its send's row to the gap beside the line
 // that receives it, down a lane in that gap, and across to its receive.
+import ./channels
 import ./diagram { Diagram }
 import ./event { Event, is_arrow }
 import ./races { Race }
@@ -43,7 +44,7 @@ pub fn draw(diagram: Diagram) -> Text {
     text.add("{line.trim_end()}\n")
   }
 
-  text + race_list(events, found)
+  text + race_list(events, found) + channel_list(diagram)
 }
 
 fn column_of(diagram: Diagram, event: Event) -> Size {
@@ -173,6 +174,15 @@ fn race_list(events: [Event], found: [Race]) -> Text {
     upper = events[race.upper]
     lower = events[race.lower]
     text.add("✗ {upper.id} and {lower.id} race on {races.contested(upper, lower).join(", ")}\n")
+  }
+
+  text
+}
+
+fn channel_list(diagram: Diagram) -> Text {
+  var text = ""
+  for channel in channels.alphabetical(diagram.in_order) {
+    text.add("in order: {channel.from} -> {channel.to}\n")
   }
 
   text

@@ -1,4 +1,5 @@
 // Parses a line into a request.
+import ./channels { Channel }
 import ./diagram { Edit, Place }
 import ./event { EventId }
 import ./names { Label, Name }
@@ -23,6 +24,7 @@ pub table Command | usage: Str                       | purpose: Str {
   write           | "write ID DATA..."               | "say that an event writes some data"
   clear           | "clear ID DATA"                  | "say that it does neither"
   hold            | "hold ID on|off"                 | "say whether a receive waits until everything above it is done"
+  fifo            | "fifo FROM TO on|off"            | "say whether messages from FROM to TO are handled in the order sent"
   races           | "races"                          | "list the races"
   why             | "why ID ID"                      | "show the chain that orders two events"
   picture         | "picture"                        | "draw the diagram"
@@ -65,6 +67,8 @@ pub fn parse(line: Str) -> Request fails Refusal {
     ["write", id, _, ..] => :change(:mark(parse_id(id), :write, words[2..].map(parse_name)))
     ["clear", id, name] => :change(:clear(parse_id(id), parse_name(name)))
     ["hold", id, "on" | "off"] => :change(:hold(parse_id(id), words[2] == "on"))
+    ["fifo", from, to, "on" | "off"] =>
+      :change(:fifo(Channel { from: parse_name(from), to: parse_name(to) }, words[3] == "on"))
     ["why", one, other] => :ask(:why(parse_id(one), parse_id(other)))
     [word] if View.from_name(word) is some(view) => :show(view)
     ["watch", view] => :watch(parse_watched(view))

@@ -1,4 +1,5 @@
 // Why a request was refused. A refused request changes nothing.
+import ./channels { Channel }
 import ./event { EventId }
 import ./names { Name }
 
@@ -20,6 +21,7 @@ pub type Refusal =
   | same_event
   | not_a_receive(EventId)
   | cycle(chain: List<Text>)
+  | overtake(fast: Text, slow: Text, channel: Channel)
   | too_many(limit: Int, things: Text)
 
 // The client gets "error" and then this. Its first word is a code for programs to match.
@@ -42,6 +44,8 @@ pub fn Refusal.message(self) -> Text {
     :same_event => "itself name two different events"
     :not_a_receive(id) => "kind event {id} isn't a receive"
     :cycle(chain) => "cycle an event would come before itself: {chain.join(" -> ")}"
+    :overtake(fast, slow, channel) =>
+      "overtake {fast} would overtake {slow} on {channel.from} -> {channel.to}"
     :too_many(limit, things) => "quota a diagram has at most {limit} {things}"
   }
 }

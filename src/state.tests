@@ -15,6 +15,7 @@ data Model {
   writes: Set<(Int, Text)> = Set(),
   labels: Map<Int, Text> = Map(),
   held: Set<Int> = Set(),
+  in_order: Set<(Text, Text)> = Set(),
   next_id: Int = 1,
 }
 
@@ -68,15 +69,48 @@ fn Model.races(self) -> List<(Int, Int, List<Text>)> {
   races.sorted()
 }
 
+fn Model.line_of(self, id: Int) -> Int {
+  @lines.find_where(line => line.has(id)) else panic("an event isn't on a line")
+}
+
+fn Model.is_above(self, a: Int, b: Int) -> Bool {
+  line = @lines[@line_of(a)]
+  line.find(a) is some(top) and line.find(b) is some(bottom) and top < bottom
+}
+
+fn Model.channel_of(self, arrow: (Int, Int)) -> (Text, Text) {
+  (@services[@line_of(arrow.0)], @services[@line_of(arrow.1)])
+}
+
+// Describes each pair of messages that's received out of order on a channel that's in order.
+fn Model.overtakes(self) -> List<Text> {
+  var overtakes = List<Text>()
+  for slow in @arrows {
+    (from, to) = @channel_of(slow)
+    if not @in_order.has((from, to)) { continue }
+    for fast in @arrows {
+      if @is_above(slow.0, fast.0) and @is_above(fast.1, slow.1) {
+        overtakes.push("send {fast.0} would overtake send {slow.0} on {from} -> {to}")
+      }
+    }
+  }
+
+  overtakes
+}
+
 fn Model.take_off_line(edit self, id: Int) {
   for edit line in @lines { line.retain(other => other != id) }
 }
 
 data Spot { line: Int, index: Int, word: Text }
 
-// Picks a gap in a line, and one of the ways to name it.
 fn Model.random_spot(self, edit rng: random.Rng) -> Spot {
   line = rng.below(@services.size)
+  @spot_on(line, edit rng)
+}
+
+// Picks a gap in a line, and one of the ways to name it.
+fn Model.spot_on(self, line: Int, edit rng: random.Rng) -> Spot {
   ids = @lines[line]
   index = rng.below(ids.size + 1)
   word = if index > 0 and rng.below(2) == 0 {
@@ -90,17 +124,18 @@ fn Model.random_spot(self, edit rng: random.Rng) -> Spot {
   Spot { line, index, word }
 }
 
-// A command, and the reply that it should get unless it makes a cycle.
+// A command, and the reply that it should get unless it makes a cycle or an overtake.
 data Exchange { command: Text, reply: Text = "ok" }
 
-// Makes a random edit, even if that makes a cycle.
+// Makes a random edit, even if that makes a cycle or an overtake.
 fn Model.random_edit(edit self, edit rng: random.Rng) -> Exchange {
   if @services.is_empty() { return @add_service(edit rng) }
-  match rng.below(13) {
+  match rng.below(14) {
     0 => @add_service(edit rng)
     1 => @drop_service(edit rng)
     2 => @stale_edit(edit rng)
     3 => @hold(edit rng)
+    4 => @fifo(edit rng)
     else => @edit_events(edit rng)
   }
 }
@@ -140,6 +175,7 @@ fn Model.drop_service(edit self, edit rng: random.Rng) -> Exchange {
 
   @services.remove(column)
   @lines.remove(column)
+  @in_order.retain(((from, to)) => from != name and to != name)
   Exchange { command }
 }
 
@@ -160,6 +196,24 @@ fn Model.hold(edit self, edit rng: random.Rng) -> Exchange {
   }
 
   _ = if switch == "on" { @held.add(id) } else { @held.swap_remove(id) }
+  Exchange { command }
+}
+
+// Mostly it picks a channel that has messages.
+fn Model.fifo(edit self, edit rng: random.Rng) -> Exchange {
+  (from, to) = if rng.below(4) > 0 and rng.choice(@arrows.keys()) is some(arrow) {
+    @channel_of(arrow)
+  } else {
+    (random_service(edit rng), random_service(edit rng))
+  }
+
+  switch = random_switch(edit rng)
+  command = "fifo {from} {to} {switch}"
+  for name in [from, to] {
+    if not @services.has(name) { return no_service(command, name) }
+  }
+
+  _ = if switch == "on" { @in_order.add((from, to)) } else { @in_order.swap_remove((from, to)) }
   Exchange { command }
 }
 
@@ -247,8 +301,13 @@ fn Model.edit_events(edit self, edit rng: random.Rng) -> Exchange {
 }
 
 fn Model.add_arrow(edit self, edit rng: random.Rng) -> Exchange {
-  from = @random_spot(edit rng)
-  to = @random_spot(edit rng)
+  // The rules about channels only apply where several messages share one.
+  (from, to) = if rng.below(2) == 0 and rng.choice(@arrows.keys()) is some(other) {
+    (@spot_on(@line_of(other.0), edit rng), @spot_on(@line_of(other.1), edit rng))
+  } else {
+    (@random_spot(edit rng), @random_spot(edit rng))
+  }
+
   (send, receive) = (@next_id, @next_id + 1)
   @lines[from.line].insert(from.index, send)
   shift = if to.line == from.line and to.index >= from.index { 1 } else { 0 }
@@ -265,6 +324,7 @@ fn expect_same_layout(model: Model, layout: Str) {
   var services = List<Text>(), lines = List<List<Int>>(), rows = Map<Int, Int>()
   var arrows = Set<(Int, Int)>(), races = List<(Int, Int, List<Text>)>()
   var reads = List<(Int, Text)>(), writes = List<(Int, Text)>(), held = List<Int>()
+  var in_order = List<(Text, Text)>()
   for line in layout.lines() {
     words = line.words().list()
     match words[..] {
@@ -287,6 +347,7 @@ fn expect_same_layout(model: Model, layout: Str) {
         arrows.add((number(send), number(receive)))
       }
       ["held", id] => held.push(number(id))
+      ["fifo", from, to] => in_order.push((from, to))
       ["race", one, other, ..] => {
         (a, b) = (number(one), number(other))
         expect rows.get(a) is some(top) and rows.get(b) is some(bottom) and top < bottom
@@ -302,6 +363,7 @@ fn expect_same_layout(model: Model, layout: Str) {
   expect reads.sorted() == model.reads.keys().filter(((id, _)) => rows.has(id)).sorted()
   expect writes.sorted() == model.writes.keys().filter(((id, _)) => rows.has(id)).sorted()
   expect held == rows.keys().filter(id => model.held.has(id))
+  expect in_order == model.in_order.keys().sorted()
   expect races.sorted() == model.races()
 }
 
@@ -330,7 +392,10 @@ fn expect_same_picture(model: Model, picture: Str) {
 
   expect follow_arrows(heading, rows) == model.arrows.keys().sorted()
 
-  listed = lines[2 + rows.size..lines.size - 1]
+  ending = model.in_order.keys().sorted().map(((from, to)) => "in order: {from} -> {to}") + ["end"]
+  expect lines.last_items(ending.size).join("\n") == ending.join("\n")
+
+  listed = lines[2 + rows.size..lines.size - ending.size]
   if races.is_empty() {
     expect listed == ["no races"]
   } else {
@@ -398,6 +463,11 @@ fn expect_real_cycle(edited: Model, command: Str, reply: Str) {
   expect ids.first() == ids.last()
 }
 
+fn expect_real_overtake(edited: Model, new_send: Int, reply: Str) {
+  expect edited.overtakes()
+    .any(pair => reply == "error overtake {pair.replace("send {new_send} ", "the new send ")}")
+}
+
 fn expect_right_reason(model: Model, a: Int, b: Int, reply: Str) {
   order = model.order()
   chain = reply.strip_prefix("ok ordered ") else {
@@ -458,15 +528,16 @@ const kinds_to_reach: List<Text> = [
   "step missing", "arrow missing", "arrow cycle", "move missing", "move cycle", "remove missing",
   "label missing", "read missing", "write missing", "clear missing", "clear ok",
   "race on x", "race on y", "race on x y", "receive lowered",
-  "hold ok", "hold kind", "hold missing",
+  "hold ok", "hold kind", "hold missing", "fifo ok", "fifo missing",
+  "fifo overtake", "arrow overtake", "move overtake",
 ]
 
 test "random edits agree with the model" {
   var seen = Map<Text, Int>(), rounds_with_races = 0
-  for seed in 0..100 {
+  for seed in 0..120 {
     var rng = random.new(seed), model = Model {}
     var state = drawn("service a; service b; service c; service d")
-    for _ in 0..92 {
+    for _ in 0..100 {
       var edited = copy model
       exchange = edited.random_edit(edit rng)
       rows_before = ids_by_row(state)
@@ -474,6 +545,8 @@ test "random edits agree with the model" {
       seen.increment(kind_of(exchange.command, reply))
       if edited.order().any(((a, b)) => a == b) {
         expect_real_cycle(edited, exchange.command, reply)
+      } else if not edited.overtakes().is_empty() {
+        expect_real_overtake(edited, model.next_id, reply)
       } else {
         expect reply == exchange.reply
         model = edited
@@ -504,5 +577,5 @@ test "random edits agree with the model" {
   // The edits do reach the cases that matter.
   expect (seen.get("arrow cycle") else 0) + (seen.get("move cycle") else 0) > 300
   expect rounds_with_races > 30
-  for kind in kinds_to_reach { expect (seen.get(kind) else 0) >= 20 }
+  expect kinds_to_reach.filter(kind => (seen.get(kind) else 0) < 20) == []
 }

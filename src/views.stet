@@ -1,4 +1,5 @@
 // The ways to show the whole diagram.
+import ./channels
 import ./diagram { Diagram }
 import ./picture
 import ./protocol { View }
@@ -48,6 +49,10 @@ fn layout_lines(diagram: Diagram) -> Text {
 
   for event in diagram.events {
     if event.is_held { text.add("held {event.id}\n") }
+  }
+
+  for channel in channels.alphabetical(diagram.in_order) {
+    text.add("fifo {channel.from} {channel.to}\n")
   }
 
   text
