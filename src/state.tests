@@ -98,6 +98,45 @@ fn Model.overtakes(self) -> List<Text> {
   overtakes
 }
 
+fn Model.trigger(self, id: Int) -> Int? {
+  line = @lines[@line_of(id)]
+  line.last_where(other => @send_of(other) is not none and not @is_above(id, other))
+}
+
+// If these two are a hazard, with `a` above `b`, returns the receive that could arrive early.
+fn Model.early_receive(self, order: Set<(Int, Int)>, a: Int, b: Int) -> Int? {
+  if not @is_above(a, b) or @contested(a, b).is_empty() { return none }
+  receive = try @trigger(b)
+  send = try @send_of(receive)
+  if not @is_above(a, receive) or a == send or order.has((a, send)) or @held.has(receive) {
+    return none
+  }
+
+  channel = @channel_of((send, receive))
+  is_queued = @in_order.has(channel) and @arrows.any(earlier => {
+    @channel_of(earlier) == channel
+      and @is_above(earlier.1, receive)
+      and (@trigger(a) == earlier.1 or (@held.has(earlier.1) and @is_above(a, earlier.1)))
+  })
+
+  if is_queued { none } else { receive }
+}
+
+// Each hazard's IDs, with the upper one first, and its data.
+fn Model.hazards(self) -> List<(Int, Int, List<Text>)> {
+  order = @order()
+  var hazards = List<(Int, Int, List<Text>)>()
+  for line in @lines {
+    for a in line {
+      for b in line {
+        if @early_receive(order, a, b) is not none { hazards.push((a, b, @contested(a, b))) }
+      }
+    }
+  }
+
+  hazards
+}
+
 fn Model.take_off_line(edit self, id: Int) {
   for edit line in @lines { line.retain(other => other != id) }
 }
@@ -324,7 +363,7 @@ fn expect_same_layout(model: Model, layout: Str) {
   var services = List<Text>(), lines = List<List<Int>>(), rows = Map<Int, Int>()
   var arrows = Set<(Int, Int)>(), races = List<(Int, Int, List<Text>)>()
   var reads = List<(Int, Text)>(), writes = List<(Int, Text)>(), held = List<Int>()
-  var in_order = List<(Text, Text)>()
+  var in_order = List<(Text, Text)>(), hazards = List<(Int, Int, List<Text>)>()
   for line in layout.lines() {
     words = line.words().list()
     match words[..] {
@@ -346,6 +385,8 @@ fn expect_same_layout(model: Model, layout: Str) {
           and top < bottom
         arrows.add((number(send), number(receive)))
       }
+      ["hazard", a, b, ..] =>
+        hazards.push((number(a), number(b), words[3..].map(name => "{name}").sorted()))
       ["held", id] => held.push(number(id))
       ["fifo", from, to] => in_order.push((from, to))
       ["race", one, other, ..] => {
@@ -365,6 +406,7 @@ fn expect_same_layout(model: Model, layout: Str) {
   expect held == rows.keys().filter(id => model.held.has(id))
   expect in_order == model.in_order.keys().sorted()
   expect races.sorted() == model.races()
+  expect hazards == model.hazards().sorted_by(((a, b, _)) => (rows[a], rows[b]))
 }
 
 // Reads the picture as a person would, looking down from each service's name for its events.
@@ -514,8 +556,8 @@ fn expect_steady_rows(model: Model, command: Str, before: [Int], after: [Int]) -
   true
 }
 
-fn race_lines(view: Str) -> Text {
-  view.lines().filter(line => line.starts_with("race ")).join("\n")
+fn lines_of(kind: Str, view: Str) -> Text {
+  view.lines().filter(line => line.starts_with("{kind} ")).join("\n")
 }
 
 // The command's first word, and then "ok" or the error's code.
@@ -529,7 +571,7 @@ const kinds_to_reach: List<Text> = [
   "label missing", "read missing", "write missing", "clear missing", "clear ok",
   "race on x", "race on y", "race on x y", "receive lowered",
   "hold ok", "hold kind", "hold missing", "fifo ok", "fifo missing",
-  "fifo overtake", "arrow overtake", "move overtake",
+  "fifo overtake", "arrow overtake", "move overtake", "hazard",
 ]
 
 test "random edits agree with the model" {
@@ -569,13 +611,56 @@ test "random edits agree with the model" {
       seen.increment("race on {names.join(" ")}")
     }
 
-    flagged = race_lines(run(edit state, "races"))
-    expect flagged == race_lines(run(edit state, "layout"))
+    flagged = lines_of("race", run(edit state, "races"))
+    expect flagged == lines_of("race", run(edit state, "layout"))
     if not flagged.is_empty() { rounds_with_races += 1 }
+
+    hazards = lines_of("hazard", run(edit state, "races"))
+    expect hazards == lines_of("hazard", run(edit state, "layout"))
+    if not hazards.is_empty() { seen.increment("hazard") }
   }
 
   // The edits do reach the cases that matter.
   expect (seen.get("arrow cycle") else 0) + (seen.get("move cycle") else 0) > 300
   expect rounds_with_races > 30
   expect kinds_to_reach.filter(kind => (seen.get(kind) else 0) < 20) == []
+}
+
+// Among edits of every kind, few pairs get as far as the cures. Here every event writes one name.
+test "hazards and their cures agree with the model on three busy lines" {
+  var seen = Map<Text, Int>()
+  for seed in 0..160 {
+    var rng = random.new(seed), model = Model { services: ["a", "b", "c"], lines: [[], [], []] }
+    var state = drawn("service a; service b; service c")
+    for _ in 0..90 {
+      var edited = copy model
+      exchange = match rng.below(6) {
+        0..=1 => edited.add_arrow(edit rng)
+        2..=3 => edited.hold(edit rng)
+        4 => edited.fifo(edit rng)
+        else => edited.edit_events(edit rng)
+      }
+
+      if run(edit state, exchange.command).starts_with("ok") { model = edited }
+      expect model.overtakes() == []
+    }
+
+    for id in model.ids() {
+      model.writes.add((id, "x"))
+      expect run(edit state, "write {id} x") == "ok"
+    }
+
+    expect_same_layout(model, run(edit state, "layout"))
+
+    hazards = model.hazards()
+    without_hold = Model { ..model, held: Set() }.hazards()
+    without_fifo = Model { ..model, in_order: Set() }.hazards()
+    if without_hold != hazards { seen.increment("hold") }
+    if without_fifo != hazards { seen.increment("fifo") }
+    if without_hold.any(pair => without_fifo.has(pair) and not hazards.has(pair)) {
+      seen.increment("both")
+    }
+  }
+
+  expect ["hold", "fifo", "both"].filter(cure => (seen.get(cure) else 0) < 20) == []
 }

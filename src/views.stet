@@ -1,6 +1,7 @@
 // The ways to show the whole diagram.
 import ./channels
 import ./diagram { Diagram }
+import ./hazards
 import ./picture
 import ./protocol { View }
 import ./races
@@ -9,8 +10,8 @@ import ./races
 pub fn render(diagram: Diagram, view: View) -> Text {
   lines = match view {
     :picture => picture.draw(diagram)
-    :layout => layout_lines(diagram) + race_lines(diagram)
-    :races => race_lines(diagram)
+    :layout => layout_lines(diagram) + race_lines(diagram) + hazard_lines(diagram)
+    :races => race_lines(diagram) + hazard_lines(diagram)
   }
 
   lines + "end\n"
@@ -23,6 +24,17 @@ fn race_lines(diagram: Diagram) -> Text {
     upper = events[race.upper]
     lower = events[race.lower]
     text.add("race {upper.id} {lower.id} {races.contested(upper, lower).join(" ")}\n")
+  }
+
+  text
+}
+
+fn hazard_lines(diagram: Diagram) -> Text {
+  var text = ""
+  for hazard in hazards.find(diagram) {
+    upper = diagram.events[hazard.upper]
+    lower = diagram.events[hazard.lower]
+    text.add("hazard {upper.id} {lower.id} {races.contested(upper, lower).join(" ")}\n")
   }
 
   text
