@@ -26,10 +26,33 @@ test "two writers are a hazard until the lower receive is held" {
   expect flagged_after(edit state, "fifo a db on; fifo b db on") == "hazard 2 4 status"
 }
 
+test "why and the picture show a hazard, until it's cured" {
+  var state = diagram_of(two_writers)
+  expect run(edit state, each("why 4 2", "why 2 4"))
+    == "ok ordered 2@db -> 4@db unless 4 arrives early"
+  expect run(edit state, "picture") == """
+    picture 7
+       a         b         db
+    1  ●────────────╮      │
+    2  │         │  ╰─────>!         (from 1) [writes status] HAZARD
+    3  │         ●──╮      │
+    4  │         │  ╰─────>!         (from 3) [writes status] HAZARD
+    no races
+    ! 2 and 4 could swap on status
+    end
+    """
+
+  expect run(edit state, "hold 4 on") == "ok"
+  expect run(edit state, "why 4 2") == "ok ordered 2@db -> 4@db"
+  expect run(edit state, "picture")
+    .ends_with(">●         (from 3, held) [writes status]\nno races\nend")
+}
+
 test "steps after a receive are a hazard, unless the first is acknowledged once it's done" {
   var state =
     diagram_of("arrow a db; step db; arrow b db; step db; write 3 x; read 3 y; read 6 x y")
   expect flagged(edit state) == "hazard 3 6 x"
+  expect run(edit state, "why 3 6") == "ok ordered 3@db -> 6@db unless 5 arrives early"
   expect run(edit state, "arrow after:3 before:4") == "ok 7 8"
   expect flagged(edit state) == ""
   expect flagged_after(edit state, "move 7 before:3") == "hazard 3 6 x"
@@ -42,6 +65,22 @@ test "an answer can beat our own bookkeeping, which has no trigger" {
   expect flagged(edit state) == "hazard 3 5 status"
   expect flagged_after(edit state, "step db; read 6 status")
     == "race 3 6 status; race 5 6 status; hazard 3 5 status"
+  expect run(edit state, "fifo b a on") == "ok"
+  expect run(edit state, "picture") == """
+    picture 11
+       a         b         db
+    1  ●──╮      │         │         charge
+    2  │  ╰─────>●         │         (from 1)
+    3  ✗         │         │         save pending [writes status] RACE HAZARD
+    4  │  ╭──────●         │         paid
+    5  ✗<─╯      │         │         (from 4) [writes status] RACE HAZARD
+    6  │         │         ✗         [reads status] RACE
+    ✗ 3 and 6 race on status
+    ✗ 5 and 6 race on status
+    ! 3 and 5 could swap on status
+    in order: b -> a
+    end
+    """
 }
 
 test "one sender's messages are a hazard until their own channel is in order" {

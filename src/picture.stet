@@ -3,6 +3,7 @@
 import ./channels
 import ./diagram { Diagram }
 import ./event { Event, is_arrow }
+import ./hazards { Hazard }
 import ./races { Race }
 
 const min_spacing = 10  // between two services' lines
@@ -31,8 +32,10 @@ pub fn draw(diagram: Diagram) -> Text {
 
   found = races.find(events)
   racing = Set.of(found.flat_map(race => [race.upper, race.lower]))
+  swaps = hazards.find(diagram)
+  swapping = Set.of(swaps.flat_map(hazard => [hazard.upper, hazard.lower]))
   for row, column in columns {
-    canvas.cells[row][canvas.lines[column]] = if racing.has(row) { '✗' } else { '●' }
+    canvas.cells[row][canvas.lines[column]] = dot(racing.has(row), swapping.has(row))
   }
 
   id_width = events.map(event => "{event.id}".size).max() else 0
@@ -40,11 +43,17 @@ pub fn draw(diagram: Diagram) -> Text {
   for row, event in events {
     var line = "{"{event.id}".pad_start(id_width)}  "
     for cell in canvas.cells[row] { line.push_char(cell) }
-    line.add(caption(events, row, racing.has(row)))
+    line.add(caption(events, row, racing.has(row), swapping.has(row)))
     text.add("{line.trim_end()}\n")
   }
 
-  text + race_list(events, found) + channel_list(diagram)
+  text + race_list(events, found) + hazard_list(events, swaps) + channel_list(diagram)
+}
+
+table dot(is_racing: Bool, is_swapping: Bool) -> Char {
+  true  | _     => '✗'
+  false | true  => '!'
+  false | false => '●'
 }
 
 fn column_of(diagram: Diagram, event: Event) -> Size {
@@ -152,7 +161,7 @@ fn heading(diagram: Diagram, lines: [Size]) -> Text {
   text
 }
 
-fn caption(events: [Event], row: Size, is_racing: Bool) -> Text {
+fn caption(events: [Event], row: Size, is_racing: Bool, is_swapping: Bool) -> Text {
   event = events[row]
   var parts = List<Text>()
   if not event.label.is_empty() { parts.push(event.label) }
@@ -163,6 +172,7 @@ fn caption(events: [Event], row: Size, is_racing: Bool) -> Text {
   if not event.reads.is_empty() { parts.push("[reads {event.reads.join(", ")}]") }
   if not event.writes.is_empty() { parts.push("[writes {event.writes.join(", ")}]") }
   if is_racing { parts.push("RACE") }
+  if is_swapping { parts.push("HAZARD") }
   parts.join(" ")
 }
 
@@ -174,6 +184,19 @@ fn race_list(events: [Event], found: [Race]) -> Text {
     upper = events[race.upper]
     lower = events[race.lower]
     text.add("✗ {upper.id} and {lower.id} race on {races.contested(upper, lower).join(", ")}\n")
+  }
+
+  text
+}
+
+fn hazard_list(events: [Event], swaps: [Hazard]) -> Text {
+  var text = ""
+  for hazard in swaps {
+    upper = events[hazard.upper]
+    lower = events[hazard.lower]
+    text.add(
+      "! {upper.id} and {lower.id} could swap on {races.contested(upper, lower).join(", ")}\n"
+    )
   }
 
   text

@@ -26,7 +26,7 @@ pub table Command | usage: Str                       | purpose: Str {
   hold            | "hold ID on|off"                 | "say whether a receive waits until everything above it is done"
   fifo            | "fifo FROM TO on|off"            | "say whether messages from FROM to TO are handled in the order sent"
   races           | "races"                          | "list the races and hazards"
-  why             | "why ID ID"                      | "show the chain that orders two events"
+  why             | "why ID ID"                      | "show the chain that orders two events, and any hazard"
   picture         | "picture"                        | "draw the diagram"
   layout          | "layout"                         | "list the diagram, for a program to read"
   watch           | "watch picture|layout|races|off" | "choose what you're sent after each edit"

@@ -3,6 +3,7 @@ import unicode
 import ./chains { comes_before, is_chain }
 import ./diagram { Diagram }
 import ./event { EventId }
+import ./hazards
 import ./names { Name, names_differ }
 import ./order
 import ./protocol { Command, Query }
@@ -42,10 +43,19 @@ fn why(diagram: Diagram, one: EventId, other: EventId) -> Text {
   if one_row == other_row { fail Refusal.same_event }
 
   match verdict(diagram, one_row, other_row) {
-    :ordered(chain) => "ok ordered {chain.map(row => diagram.events[row].tag()).join(" -> ")}\n"
+    :ordered(chain) => {
+      tags = chain.map(row => diagram.events[row].tag())
+      "ok ordered {tags.join(" -> ")}{caveat(diagram, one_row, other_row)}\n"
+    }
     :race(contested) => "ok race {contested.join(" ")}\n"
     :unordered => "ok unordered\n"
   }
+}
+
+// Takes the rows of two events, in either order.
+fn caveat(diagram: Diagram, a: Size, b: Size) -> Text {
+  hazard = hazards.between(diagram, min(a, b), max(a, b)) else return ""
+  " unless {diagram.events[hazard.trigger].id} arrives early"
 }
 
 type Verdict = ordered(chain: List<Size>) | race(contested: List<Name>) | unordered

@@ -420,6 +420,8 @@ fn expect_same_picture(model: Model, picture: Str) {
   heading = lines[1]
   rows = lines[2..2 + model.ids().size].map(line => read_row(line))
   races = model.races()
+  row_of = Map.of_pairs(List.filled_by(rows.size, at => (rows[at].id, at)))
+  hazards = model.hazards().sorted_by(((a, b, _)) => (row_of[a], row_of[b]))
   expect heading.words().list().join(" ") == model.services.join(" ")
   for column, service in model.services {
     x = " {heading} ".find_bytes(" {service} ") else panic("a service has no heading")
@@ -428,14 +430,18 @@ fn expect_same_picture(model: Model, picture: Str) {
 
   for row in rows {
     is_racing = races.any(((a, b, _)) => a == row.id or b == row.id)
+    is_swapping = hazards.any(((a, b, _)) => a == row.id or b == row.id)
     expect (row.cells[row.dot] == '✗') == is_racing
-    expect row.caption.replace("y, x", "x, y") == model.caption(row.id, is_racing)
+    expect (row.cells[row.dot] == '!') == (is_swapping and not is_racing)
+    expect row.caption.replace("y, x", "x, y") == model.caption(row.id, is_racing, is_swapping)
   }
 
   expect follow_arrows(heading, rows) == model.arrows.keys().sorted()
 
-  ending = model.in_order.keys().sorted().map(((from, to)) => "in order: {from} -> {to}") + ["end"]
-  expect lines.last_items(ending.size).join("\n") == ending.join("\n")
+  ending = hazards.map(((a, b, names)) => "! {a} and {b} could swap on {names.join(", ")}")
+    + model.in_order.keys().sorted().map(((from, to)) => "in order: {from} -> {to}")
+    + ["end"]
+  expect lines.last_items(ending.size).join("\n").replace("y, x", "x, y") == ending.join("\n")
 
   listed = lines[2 + rows.size..lines.size - ending.size]
   if races.is_empty() {
@@ -445,7 +451,7 @@ fn expect_same_picture(model: Model, picture: Str) {
   }
 }
 
-fn Model.caption(self, id: Int, is_racing: Bool) -> Text {
+fn Model.caption(self, id: Int, is_racing: Bool, is_swapping: Bool) -> Text {
   var text: Text = @labels.get(id) else ""
   for (send, receive) in @arrows {
     if receive == id {
@@ -458,6 +464,7 @@ fn Model.caption(self, id: Int, is_racing: Bool) -> Text {
   if not reads.is_empty() { text.add(" [reads {reads.join(", ")}]") }
   if not writes.is_empty() { text.add(" [writes {writes.join(", ")}]") }
   if is_racing { text.add(" RACE") }
+  if is_swapping { text.add(" HAZARD") }
   text.trim()
 }
 
@@ -523,7 +530,11 @@ fn expect_right_reason(model: Model, a: Int, b: Int, reply: Str) {
     return
   }
 
-  ids = expect_real_chain(model, chain)
+  early = model.early_receive(order, a, b) else model.early_receive(order, b, a)
+  caveat = if early is some(receive) { " unless {receive} arrives early" } else { "" }
+  expect chain.ends_with(caveat)
+
+  ids = expect_real_chain(model, chain.trim_suffix(caveat))
   expect [ids[0], ids[ids.size - 1]].sorted() == [a, b].sorted()
 }
 
@@ -651,6 +662,11 @@ test "hazards and their cures agree with the model on three busy lines" {
     }
 
     expect_same_layout(model, run(edit state, "layout"))
+    for line in model.lines {
+      if rng.choice(line) is some(a) and rng.choice(line) is some(b) and a != b {
+        expect_right_reason(model, a, b, run(edit state, "why {a} {b}"))
+      }
+    }
 
     hazards = model.hazards()
     without_hold = Model { ..model, held: Set() }.hazards()

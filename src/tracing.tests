@@ -7,16 +7,16 @@ pub fn read_row(line: Str) -> DrawnRow {
   id = line.trim().cut(' ').0
   margin = line.size - line.trim_start().size + id.size
   chars = (" ".repeat(margin) + line[margin..]).char_list()
-  drawing = " │┊─╭╮╰╯<>●✗".char_list()
+  drawing = " │┊─╭╮╰╯<>●✗!".char_list()
   width = chars.find_where(char => not drawing.has(char)) else chars.size
 
   var caption = ""
   for char in chars[width..] { caption.push_char(char) }
-  expect chars[..width].count(char => char is '●' | '✗') == 1
+  expect chars[..width].count(char => char is '●' | '✗' | '!') == 1
   DrawnRow {
     id: id.to_int() else panic("a row has no ID: {line}"),
     cells: chars[..width],
-    dot: chars.find_where(char => char is '●' | '✗') else panic("a row has no dot: {line}"),
+    dot: chars.find_where(char => char is '●' | '✗' | '!') else panic("a row has no dot: {line}"),
     caption,
   }
 }
