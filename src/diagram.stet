@@ -30,6 +30,10 @@ pub type Diagram {
   claim arrows_are_whole(@events) and every event in @events { @services.has(event.service) }
   // allow(slow-guard): as above.
   claim names_differ(@services) and every event in @events { marks_differ(event) }
+  // **Channels.** No edit has a message overtake another on a channel that's in order.
+  claim every method {
+    if not has_overtake(old @events, old @in_order) { not has_overtake(@events, @in_order) }
+  }
   // **IDs.** Once an event has been removed, no event ever has its ID again.
   claim every method {
     every id: EventId {
@@ -46,7 +50,11 @@ pub proof fn no_event_comes_before_itself(diagram: Diagram, row: Int) {
 
 pub Diagram is store.Row
 
-pub fn Diagram.new() -> Diagram { Diagram {} }
+pub fn Diagram.new() -> Diagram {
+  claim not has_overtake(result.events, result.in_order)
+
+  Diagram {}
+}
 
 // Where an event goes. It isn't given as a row, since other engineers' edits change the rows.
 pub type Place = bottom_of(Name) | before(EventId) | after(EventId)
@@ -72,9 +80,13 @@ pub fn Diagram.apply(edit self, change: Edit) -> List<EventId> fails Refusal {
   claim if succeeds { edits.is_done(old self, self, change, result) }
   claim if fails { identical(self, old self) }
 
-  // **Refusals.** An allowed edit is refused only if it would make a cycle, and for that reason.
+  // **Refusals.** An allowed edit is refused only if it would make a cycle or an overtake. If it
+  // would make both, it's refused as a cycle.
   claim succeeds == edits.is_valid(old self, change)
-  claim (fails :cycle(_)) == (edits.is_allowed(old self, change) and fails)
+  claim (fails :cycle(_))
+    == (edits.is_allowed(old self, change) and edits.makes_cycle(old self, change))
+  claim (fails :overtake(_, _, _))
+    == (edits.is_allowed(old self, change) and not edits.makes_cycle(old self, change) and fails)
 
   match change {
     :add_service(name, left_of) => @add_service(name, left_of)
@@ -175,6 +187,9 @@ fn Diagram.add_step(edit self, place: Place, label: Label) -> EventId {
 // Returns the IDs of the send and the receive.
 fn Diagram.add_arrow(edit self, from: Place, to: Place, label: Label) -> List<EventId> {
   claim succeeds == edits.is_valid(old self, :add_arrow(from, to, label))
+  claim (fails :cycle(_))
+    == (edits.is_allowed(old self, :add_arrow(from, to, label))
+      and edits.makes_cycle(old self, :add_arrow(from, to, label)))
   claim if succeeds {
     edits.has_new_arrow(old @events, @events, result, from, to, label)
   }
@@ -221,6 +236,9 @@ fn insert(edit events: List<Event>, at: Size, added: Event) {
 
 fn Diagram.move(edit self, id: EventId, place: Place) {
   claim succeeds == edits.is_valid(old self, :move(id, place))
+  claim (fails :cycle(_))
+    == (edits.is_allowed(old self, :move(id, place))
+      and edits.makes_cycle(old self, :move(id, place)))
   claim if succeeds { edits.is_moved(old @events, @events, id, place) }
 
   from = @row_of(id)
@@ -250,7 +268,9 @@ fn Diagram.with_rows_assigned(self, draft: [Event], edited: Size) -> List<Event>
   }
 
   claim if succeeds { edits.same_lines(draft, result) }
-  claim fails == has_cycle(draft)
+  claim if succeeds { not has_overtake(result, @in_order) }
+  claim fails == (has_cycle(draft) or has_overtake(draft, @in_order))
+  claim (fails :cycle(_)) == has_cycle(draft)
 
   assigned = rows.assign(draft, edited) catch cycle {
     fail Refusal.cycle(cycle.rows.map(row => @name_in_refusal(draft[row])))
@@ -261,6 +281,8 @@ fn Diagram.with_rows_assigned(self, draft: [Event], edited: Size) -> List<Event>
   }
 
   proof edits.same_cycle(draft, assigned)
+  proof edits.same_overtake(draft, assigned, @in_order)
+  proof edits.same_overtake(assigned, draft, @in_order)
   @check_order(assigned, @in_order)
   assigned
 }
@@ -336,6 +358,9 @@ fn Diagram.hold(edit self, id: EventId, is_on: Bool) {
 }
 
 fn Diagram.fifo(edit self, channel: Channel, is_on: Bool) {
+  claim succeeds == edits.is_valid(old self, :fifo(channel, is_on))
+  claim if succeeds { edits.has_channels(old self, self, :fifo(channel, is_on)) }
+
   _ = @column_of(channel.from)
   _ = @column_of(channel.to)
   if is_on {
@@ -347,6 +372,8 @@ fn Diagram.fifo(edit self, channel: Channel, is_on: Bool) {
 }
 
 fn Diagram.check_order(self, events: [Event], in_order: Set<Channel>) {
+  proved require ids_differ(events)
+
   found = channels.find_overtake(events, in_order) else return
   fail Refusal.overtake(
     fast: @send_in_refusal(events[found.fast.send]),

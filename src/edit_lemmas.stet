@@ -101,7 +101,7 @@ pub proof fn still_has_arrow(
   is_still_placed(before, draft, after, ids[1], to)    // the receive
 }
 
-// ## Nor do rows affect whether it makes a cycle
+// ## Nor do rows affect whether it makes a cycle or an overtake
 
 // An edit leaves nothing open but the rows, so the claims about it aren't loose.
 pub proof fn outcomes_agree(diagram: Diagram, change: Edit, a: Outcome, b: Outcome) {
@@ -142,17 +142,27 @@ proof fn arrows_agree(
   prove with_id(a, ids[1]) == with_id(b, ids[1])
 }
 
-// So the code need only look for a cycle in its own draft.
+// So the code need only look for them in its own draft.
 pub proof fn draft_decides(diagram: Diagram, change: Edit, draft: Outcome) {
   require change is :add_arrow(_, _, _) | :move(_, _), is_asked_for(diagram, change, draft)
   require rows_fit(draft.events)
   claim makes_cycle(diagram, change) == has_cycle(draft.events)
+  claim makes_overtake(diagram, change) == has_overtake(draft.events, diagram.in_order)
 
   prove every other: Outcome {
     if is_asked_for(diagram, change, other) and has_cycle(other.events) { has_cycle(draft.events) }
   } by {
     outcomes_agree(diagram, change, other, draft)
     same_cycle(other.events, draft.events)
+  }
+
+  prove every other: Outcome {
+    if is_asked_for(diagram, change, other) and has_overtake(other.events, diagram.in_order) {
+      has_overtake(draft.events, diagram.in_order)
+    }
+  } by {
+    outcomes_agree(diagram, change, other, draft)
+    same_overtake(other.events, draft.events, diagram.in_order)
   }
 }
 
@@ -178,4 +188,17 @@ proof fn same_chain(a: [Event], b: [Event], rows: [Size], start: Int, at: Int) {
 
   if at > 1 { same_chain(a, b, rows, start, at - 1) }
   chains.one_more_link(b, row(b, a[start].id), row(b, a[rows[at - 1]].id), row(b, a[rows[at]].id))
+}
+
+pub proof fn same_overtake(a: [Event], b: [Event], in_order: Set<Channel>) {
+  require same_lines(a, b), rows_fit(b)
+  claim if has_overtake(a, in_order) { has_overtake(b, in_order) }
+
+  prove every send in 0..a.size {
+    every receive in 0..a.size {
+      if is_overtaken(a, send, receive) {
+        is_overtaken(b, row(b, a[send].id), row(b, a[receive].id))
+      }
+    }
+  }
 }

@@ -3,6 +3,7 @@
 part edit_lemmas
 
 import ./chains { Chain, comes_before, has_cycle, is_chain }
+import ./channels { Channel, has_overtake, is_message, is_overtaken }
 import ./diagram { Access, Diagram, Edit, Place }
 import ./event { are_one_arrow, arrows_are_whole, Event, EventId, ids_differ, is_arrow, Kind }
 import ./names { Label, Name, names_differ }
@@ -11,6 +12,7 @@ import ./rows { is_draft }
 // `after` is `before` with this edit made and nothing else, and `ids` are the events that it added.
 pub spec fn is_done(before: Diagram, after: Diagram, change: Edit, ids: [EventId]) -> Bool {
   after.services == services_after(before.services, change)
+    and has_channels(before, after, change)
     and is_outcome(before.events, after.events, change, ids)
     and are_new_ids(before.next_id, change, ids)
     and after.next_id == before.next_id + ids.size
@@ -21,6 +23,16 @@ spec fn services_after(services: [Name], change: Edit) -> [Name] {
     :add_service(name, left_of) => with_service(services, name, left_of)
     :drop_service(name) => without_name(services, name)
     else => services
+  }
+}
+
+pub spec fn has_channels(before: Diagram, after: Diagram, change: Edit) -> Bool {
+  every channel: Channel {
+    after.in_order.has(channel) == match change {
+      :fifo(named, is_on) if channel == named => is_on
+      :drop_service(name) if channel.from == name or channel.to == name => false
+      else => before.in_order.has(channel)
+    }
   }
 }
 
@@ -48,7 +60,9 @@ spec fn are_new_ids(next_id: Int, change: Edit, ids: [EventId]) -> Bool {
 }
 
 pub spec fn is_valid(diagram: Diagram, change: Edit) -> Bool {
-  is_allowed(diagram, change) and not makes_cycle(diagram, change)
+  is_allowed(diagram, change)
+    and not makes_cycle(diagram, change)
+    and not makes_overtake(diagram, change)
 }
 
 // All that it names is there, and it keeps within the quotas.
@@ -80,6 +94,22 @@ pub spec data Outcome { events: List<Event>, ids: List<EventId> }
 pub spec fn makes_cycle(diagram: Diagram, change: Edit) -> Bool {
   change is :add_arrow(_, _, _) | :move(_, _) and any outcome: Outcome {
     is_asked_for(diagram, change, outcome) and has_cycle(outcome.events)
+  }
+}
+
+// If it were made as it was asked for, a message would overtake on a channel that's in order.
+pub spec fn makes_overtake(diagram: Diagram, change: Edit) -> Bool {
+  match change {
+    :add_arrow(_, _, _) | :move(_, _) => any outcome: Outcome {
+      is_asked_for(diagram, change, outcome) and has_overtake(outcome.events, diagram.in_order)
+    }
+    :fifo(channel, true) => any send in 0..diagram.events.size {
+      any receive in 0..diagram.events.size {
+        is_message(diagram.events, send, receive, channel)
+          and is_overtaken(diagram.events, send, receive)
+      }
+    }
+    else => false
   }
 }
 

@@ -3,7 +3,7 @@
 import ./chains { comes_before }
 import ./channels { Channel, is_message, Message }
 import ./diagram { Diagram }
-import ./event { Event, is_arrow }
+import ./event { Event, ids_differ, is_arrow }
 import ./order
 import ./races { conflict_on }
 
@@ -29,6 +29,8 @@ pub fn between(diagram: Diagram, upper: Size, lower: Size) -> Hazard? {
 }
 
 fn messages_by_row(events: [Event]) -> List<Message?> {
+  proved require ids_differ(events)
+
   List.filled_by(events.size, row => channels.received_at(events, row))
 }
 
