@@ -1,10 +1,11 @@
 // The diagram, and the edits that it accepts. Only this module can change one.
 import server/store
-import ./chains { arrows_point_down, comes_before, has_cycle }
+import ./chains { arrows_point_down, Chain, comes_before, has_cycle, is_chain }
 import ./channels { Channel, has_overtake }
 import ./edits
 import ./event { are_one_arrow, arrows_are_whole, Event, EventId, ids_differ, marks_differ }
 import ./names { Label, Name, names_differ }
+import ./races { is_race }
 import ./refusal { Refusal }
 import ./rows
 
@@ -46,6 +47,23 @@ pub proof fn no_event_comes_before_itself(diagram: Diagram, row: Int) {
   claim not comes_before(diagram.events, row, row)
 
   chains.chains_go_down(diagram.events, row, row)
+}
+
+// **Cures.** `hold` and `fifo` never change a row, a chain or a race.
+pub proof fn cures_move_nothing(before: Diagram, after: Diagram, change: Edit, a: Size, b: Size) {
+  require change is :hold(_, _) | :fifo(_, _), edits.is_done(before, after, change, [])
+  claim after.events.map(event => event.id) == before.events.map(event => event.id)
+  claim every chain: Chain {
+    is_chain(after.events, chain.rows, a, b) == is_chain(before.events, chain.rows, a, b)
+  }
+
+  claim is_race(after.events, a, b) == is_race(before.events, a, b)
+
+  prove every from: Int {
+    every to: Int {
+      chains.is_link(after.events, from, to) == chains.is_link(before.events, from, to)
+    }
+  }
 }
 
 pub Diagram is store.Row

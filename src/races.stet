@@ -59,8 +59,8 @@ pub fn find(events: [Event]) -> List<Race> {
   races
 }
 
-// **No false comfort.** If one event writes what another uses, engineers get either a warning or
-// the chain that makes it safe, and never both.
+// **No false comfort.** If one event writes what another uses, engineers get either a race or
+// the chain that orders them as they're drawn, and never both.
 pub proof fn is_flagged_or_explained(events: [Event], writer: Size, user: Size, name: Name) {
   require arrows_point_down(events), writer < events.size, user < events.size, writer != user
   require events[writer].writes.has(name)
