@@ -1,0 +1,66 @@
+// Runs the built server on the most hazards that the quotas allow, with the longest names and every
+// channel in order, and reads it back after a kill.
+import exec
+import net
+import settings
+import ./client { ask, expect_ok, start_server }
+
+const arrows = 500
+const senders = 31
+
+fn service(index: Int) -> Text { "s{index}".pad_end(32, 'x') }
+
+// The senders take turns to send to the last service, whose receives all write the same data.
+fn draw_largest(editor: net.Conn) {
+  for i in 0..=senders { expect_ok(editor, "service {service(i)}") }
+  for from in 0..=senders {
+    for to in 0..=senders { expect_ok(editor, "fifo {service(from)} {service(to)} on") }
+  }
+
+  for i in 0..arrows {
+    expect_ok(editor, "arrow {service(i % senders)} {service(senders)} {"l".repeat(120)}")
+    expect_ok(editor, "write {2 * i + 2} {"d".repeat(32)}")
+  }
+}
+
+fn expected_hazards() -> Int {
+  var count = 0
+  for a in 0..arrows {
+    for b in 0..a {
+      if a % senders != b % senders { count += 1 }
+    }
+  }
+
+  count
+}
+
+// A view takes under a tenth of a second, so this leaves room for a slow or busy machine.
+fn prompt_view(editor: net.Conn, view: Str) -> Text {
+  start = Clock.monotonic()
+  text = ask(editor, view, "\nend\n")
+  if Clock.monotonic() - start > 3s { panic("a view was slow") }
+  text
+}
+
+fn main() {
+  port = settings.port("PORT") else panic("PORT isn't set")
+  server = start_server(port)
+  editor = net.connect("127.0.0.1", port)
+  expect_ok(editor, "join ann off")
+  draw_largest(editor)
+
+  for (view, start) in [("races", "\nhazard "), ("layout", "\nhazard "), ("picture", "\n! ")] {
+    if prompt_view(editor, view).count(start) != expected_hazards() { panic("wrong hazards") }
+  }
+
+  if not ask(editor, "why 2 1000").ends_with(" unless 1000 arrives early\n") { panic("wrong why") }
+  if not ask(editor, "move 1000 before:2").starts_with("error overtake") { panic("it overtook") }
+
+  layout = ask(editor, "layout", "\nend\n")
+  _ = exec.stop(server, :kill, 10s)
+  restarted = start_server(port)
+  reader = net.connect("127.0.0.1", port)
+  expect_ok(reader, "join bob off")
+  if ask(reader, "layout", "\nend\n") != layout { panic("the diagram changed in a restart") }
+  if exec.stop(restarted, :term, 10s) is not :exited(0) { panic("the server didn't stop cleanly") }
+}
