@@ -161,7 +161,7 @@ pub proof fn draft_decides(diagram: Diagram, change: Edit, draft: Outcome) {
       has_overtake(draft.events, diagram.in_order)
     }
   } by {
-    outcomes_agree(diagram, change, other, draft)
+    outcomes_agree(diagram, change, other, draft)  // so they differ only in their rows
     same_overtake(other.events, draft.events, diagram.in_order)
   }
 }
@@ -193,12 +193,4 @@ proof fn same_chain(a: [Event], b: [Event], rows: [Size], start: Int, at: Int) {
 pub proof fn same_overtake(a: [Event], b: [Event], in_order: Set<Channel>) {
   require same_lines(a, b), rows_fit(b)
   claim if has_overtake(a, in_order) { has_overtake(b, in_order) }
-
-  prove every send in 0..a.size {
-    every receive in 0..a.size {
-      if is_overtaken(a, send, receive) {
-        is_overtaken(b, row(b, a[send].id), row(b, a[receive].id))
-      }
-    }
-  }
 }

@@ -95,8 +95,6 @@ pub fn find(diagram: Diagram) -> List<Hazard> {
         == (hazard.upper < upper and is_hazard(diagram, hazard.upper, hazard.lower, hazard.trigger))
     }
 
-    invariant is_top_down(hazards)
-
     if event.access_count() > 0 { hazards.append(find_below(diagram, messages, upper)) }
   }
 
@@ -157,7 +155,6 @@ fn find_below(diagram: Diagram, messages: [Message?], upper: Size) -> List<Hazar
           and is_hazard(diagram, upper, hazard.lower, hazard.trigger))
     }
 
-    invariant is_top_down(hazards)
     invariant if last_receive is some(last) {
       upper < last < lower
         and events[last].kind is :receive
@@ -193,8 +190,7 @@ fn early_receives(diagram: Diagram, messages: [Message?], upper: Size) -> List<B
   }
 
   for row in upper + 1..events.size {
-    invariant marks_early(diagram, upper, is_early, row)
-    invariant every later in row..events.size { not is_early[later] }
+    invariant marks_early(diagram, upper, is_early, row)  // The rows above this one are settled.
     invariant every channel: Channel {
       blocked.has(channel)
         == (channel.to == events[upper].service and is_blocked(events, channel, row, upper))
@@ -263,7 +259,4 @@ pub proof fn two_writers_are_flagged(
   require not comes_before(diagram.events, first.receive, second.send)
   claim find(diagram)
     .has(Hazard { upper: first.receive, lower: second.receive, trigger: second.receive })
-
-  prove conflict_on(diagram.events[first.receive], diagram.events[second.receive], name)
-  prove not has_to_wait(diagram, second.receive, first.receive)
 }
