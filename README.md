@@ -1,12 +1,12 @@
 # Shared sequence diagram
-A TCP server where engineers draw messages between services together, and see which events could race. It works out which events must come before which, assigns rows, and sends everyone the new diagram after each edit.
+A TCP server where engineers draw messages between services together, and see which events could race, or could swap if a message arrived early. It works out which events must come before which, assigns rows, and sends everyone the new diagram after each edit.
 
 ```sh
 stet build
 tmp/main --listen 127.0.0.1:7070 --data data
 ```
 
-The diagram is saved in the `--data` folder. There are no accounts, so anyone who can reach the port may edit. Under a memory limit, allow 24 MB for each connection, or later ones are told that the server is full.
+The diagram is saved in the `--data` folder. There are no accounts, so anyone who can reach the port may edit. Under a memory limit, allow 24 MB for each connection, or later ones are told that the server is full. A diagram at the quotas needs a limit of about 170 MB or more, or a connection that asks for a view may be reset. Data folders from before `hold` and `fifo` still open, but an older server won't open one that uses them.
 
 ## A session
 Connect with anything that sends lines over TCP, such as `nc`. Here `>` marks what Ann types. She joins with `off` to keep this short. With just `join ann`, she'd be sent the picture whenever anyone edits.
@@ -49,6 +49,50 @@ ok
 
 An *event* is a step, or either end of an arrow, and the number beside it is its ID. One event *comes before* another if a *chain* leads there, going down services' lines and along arrows. Just being on a higher row doesn't count.
 
+## Hazards
+Two events on one line never race, but they could still swap, if a message arrived earlier than it's drawn. That's a *hazard*. Here, on a new diagram with the services stock, pay and db, nothing makes pay's message wait for stock's:
+
+```
+> arrow stock db reserved
+ok 1 2
+> arrow pay db paid
+ok 3 4
+> write 2 status
+ok
+> write 4 status
+ok
+> picture
+picture 7
+   stock     pay       db
+1  ●────────────╮      │         reserved
+2  │         │  ╰─────>!         (from 1) [writes status] HAZARD
+3  │         ●──╮      │         paid
+4  │         │  ╰─────>!         (from 3) [writes status] HAZARD
+no races
+! 2 and 4 could swap on status
+end
+> why 2 4
+ok ordered 2@db -> 4@db unless 4 arrives early
+> hold 4 on
+ok
+> races
+races 8
+end
+```
+
+There are two cures, and both are off at first:
+- `hold` says that a receive is *held*: its service keeps that message waiting until everything above it is done. The picture shows `(from 3, held)`.
+- `fifo` says that a *channel*, which is all the messages from one service to another or to itself, is *in order*: they're handled in the order sent. The picture ends with `in order: stock -> db`. An edit that would have one of them overtake another gets `error overtake`, unless there's another reason to refuse it. Dropping a service forgets its channels.
+
+An event's *trigger* is the nearest receive at or above it on its line. Events A and B, with A above B on one line, are a hazard when they touch the same data, at least one writes it, and B's trigger R is below A, unless:
+- A is R's send, or comes before that send;
+- R is held; or
+- R's channel is in order, and an earlier receive on that channel is A's trigger, or is held and below A.
+
+An event in a hazard is drawn `!`, or `✗` if it also races. There are two limits:
+- Each pair is judged with all other messages arriving as drawn. So a swap that takes two early messages may not be flagged.
+- A timer has to be drawn as a service's message to itself. Drawn as a step, it's taken to follow whatever is above it.
+
 ## The protocol
 The first line is `join NAME [picture|layout|races|off]`. After that, each line is a command. A PLACE is `SERVICE` for the bottom of its line, `before:ID` or `after:ID`.
 
@@ -63,23 +107,25 @@ The first line is `join NAME [picture|layout|races|off]`. After that, each line 
 | `remove ID` | Removes a step, or both ends of an arrow |
 | `read ID DATA...`, `write ID DATA...` | Adds to what an event reads or writes |
 | `clear ID DATA` | Says that it does neither |
-| `why ID ID` | Replies `ok ordered CHAIN`, `ok race DATA...` or `ok unordered` |
+| `hold ID on\|off` | Says whether a receive is held |
+| `fifo FROM TO on\|off` | Says whether the channel from one service to another is in order |
+| `why ID ID` | Replies `ok ordered CHAIN`, `ok race DATA...` or `ok unordered`. For a hazard, the chain is followed by `unless ID arrives early` |
 | `picture`, `layout`, `races` | Shows that view |
 | `watch VIEW`, `watch off` | Chooses what you're sent after each edit |
 | `help`, `quit` | Lists the commands, or closes the connection |
 
-Replies come in the order of their commands, and updates come only between them.
+Replies come in the order of their commands, and updates come only between them. Replies to lines that arrive together are sent together. **A script should read its replies before it hangs up,** or its last edits may be lost.
 
 | The server sends | Meaning |
 |-|-|
 | `ok ...` | It's done, and an edit is on disk |
-| `error CODE TEXT` | Nothing changed. CODE is `join`, `syntax`, `missing`, `exists`, `busy`, `itself`, `cycle`, `quota` or `unsaved` |
+| `error CODE TEXT` | Nothing changed. CODE is `join`, `syntax`, `missing`, `exists`, `busy`, `itself`, `kind`, `cycle`, `overtake`, `quota` or `unsaved` |
 | `error unsure TEXT` | The save went wrong, and the edit may or may not have been kept |
 | `VIEW VERSION` or `help`, some lines, `end` | What you asked to see. VERSION counts the accepted edits |
 | `update VIEW VERSION [NAME: COMMAND]`, some lines, `end` | The whole view that you're watching, with the latest edit and its author |
 | `bye TEXT` | The server is closing the connection |
 
-`picture` is for people, and `layout` is for programs. Its lines are `service NAME` from left to right, `event ID ROW SERVICE step|send|receive [LABEL]` from row 1 down, `arrow SEND RECEIVE`, `reads ID DATA...`, `writes ID DATA...` and `race ID ID DATA...`. `races` has just the `race` lines.
+`picture` is for people, and `layout` is for programs. Its lines are `service NAME` from left to right, `event ID ROW SERVICE step|send|receive [LABEL]` from row 1 down, `arrow SEND RECEIVE`, `reads ID DATA...`, `writes ID DATA...`, `held ID` by row, `fifo FROM TO` in alphabetical order, `race ID ID DATA...` and `hazard ID ID DATA...`. Races and hazards are each sorted by the first event's row, and then the second's. `races` has just the `race` and `hazard` lines.
 
 A diagram holds up to 32 services, 1,000 events, and 500 reads and writes. A name is 1 to 32 of `a-z 0-9 - _ .`, a label is at most 120 bytes, and a line is at most 1,024.
 
@@ -95,26 +141,35 @@ Order and races:
 - `why` answers for any two different events in the diagram. Its reply begins `ok ordered` if either comes before the other, `ok race` if they race, and `ok unordered` otherwise.
 - For the picture, each arrow is given a lane from its send's row to its own receive's, which no other arrow has on those rows.
 
+Hazards and their cures:
+- A hazard is found exactly when the rule above says so. Each pair is found once, in order of rows, and no pair is both a hazard and a race.
+- The search that `why` uses finds an early receive for just those pairs, and it's the lower event's trigger.
+- If a service's receives from two different senders write the same data, they're found to be a hazard whichever channels are in order, provided that the first doesn't come before the second's send, and nothing is held below the first, down to the second.
+- No message overtakes another on a channel that's in order.
+- `hold` and `fifo` change no event's row, and neither add nor remove a chain or a race.
+
 Edits:
-- An edit is accepted exactly when it's valid: all that it names is there, it keeps within the quotas, and it makes no cycle. Also, a new service needs a new name, a dropped one has to be empty, an event can't move next to itself, and `clear` needs something to clear.
+- An edit is accepted exactly when it's valid: all that it names is there, it keeps within the quotas, and it makes no cycle and no overtake. Also, a new service needs a new name, a dropped one has to be empty, an event can't move next to itself, only a receive can be held, and `clear` needs something to clear.
 - An edit is refused as a cycle exactly when it's otherwise valid, and making it would have an event come before itself. The chain that's found is such a cycle.
-- An accepted edit does what was asked and nothing else. A new or moved event is at the place that was named. Every other event keeps its ID, service, label, reads and writes, and its order on its line, though its row may change.
+- An edit is refused as an overtake exactly when it's otherwise valid, and making it would leave two messages received out of order on a channel that's in order.
+- An accepted edit does what was asked and nothing else. A new or moved event is at the place that was named. Every other event keeps its ID, service, label, reads, writes and hold, and its order on its line, though its row may change. Only `fifo` and `drop` change which channels are in order, and only those that they name.
 - A refused edit leaves the diagram and its version as they were. An accepted one adds 1 to the version.
 - No two events share an ID, and a removed event's ID is never used again.
 
 ### Only tested
 The proofs start at a command that has been parsed. Apart from the first words of `why`'s reply, they stop before an answer is turned into text, and they don't cover connections or the disk.
-- Reading commands, choosing any error other than `cycle`, and writing out IDs, chains, races and views. 8,500 random edits of every kind are compared with a slow model, including ones that name what has been removed.
+- Reading commands, choosing any error other than `cycle` or `overtake`, and writing out IDs, chains, races, hazards, the end of `why`'s reply, the sends in `error overtake`, and views. 12,000 random edits of every kind are compared with a slow model, including ones that name what has been removed. So are the hazards in 160 diagrams that are crowded with cures.
 - Drawing the picture. A test follows each arrow's strokes from its send to its receive, in all of the model's pictures, for any three arrows among three services, and in tangles of sixty.
 - Which rows events on different lines get, beyond arrows pointing down. The random edits check that an event is only lowered past another when it has to be.
 - Watchers end up with the same diagram, and never go back to an older one, even when five edit at once. Nobody sees an edit before it's saved.
 - An edit that got `ok` survives a crash or a power failure, and so does the count of IDs.
 - A connection is closed for a stall or a late join, and not for slow typing.
-- The largest diagram works over real sockets, with 20 watchers.
+- The largest diagram works over real sockets, with 20 watchers. So does one with over 120,000 hazards and every channel in order, whose views stay prompt.
+- A data folder from before `hold` and `fifo` opens unchanged, whether its server was stopped or killed.
 
 ### Checked at run time
 - The proofs are about calls that finish. `why` and the search for races are proved not to panic. Elsewhere, an index or a sum that isn't proved to be in range, such as the next ID, is checked as it runs.
-- A diagram that's read from disk is checked: its arrows are whole and point down, its events' services exist, its IDs are below the next one, and it has no ID or service twice, nor a name twice in one event's reads or writes.
+- A diagram that's read from disk is checked: its arrows are whole and point down, its events' services exist, its IDs are below the next one, and it has no ID or service twice, nor a name twice in one event's reads or writes. It isn't checked again for overtakes.
 
 ## The files in src/
 | File | What it's for |
@@ -123,6 +178,7 @@ The proofs start at a command that has been parsed. Apart from the first words o
 | chains | What "comes before" means, for the claims |
 | edits, edit_lemmas | What each edit should do and when it's valid, for the claims |
 | order, rows, races | Finding chains, assigning rows and finding races |
+| channels, hazards | Finding overtakes and hazards |
 | protocol, refusal, queries | Commands and replies |
 | views, picture, mirror | Showing the diagram, once for all clients |
 | state, talk, main | What's saved, one connection, and starting up |

@@ -16,3 +16,7 @@ test "why needs two events" {
   expect run(edit state, "why 1 1") == "error itself name two different events"
   expect run(edit state, "why 1 2") == "error missing there's no event 2"
 }
+
+test "help lists the cures" {
+  expect help().contains(each("\nhold ID on|off  ", "\nfifo FROM TO on|off  "))
+}
