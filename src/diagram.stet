@@ -274,6 +274,7 @@ fn Diagram.move(edit self, id: EventId, place: Place) {
   proof edits.is_still_moved(old @events, draft, @events, id, place)
 }
 
+// Refuses a draft that has a cycle, or else one that has an overtake.
 fn Diagram.with_rows_assigned(self, draft: [Event], edited: Size) -> List<Event> {
   proved require rows.is_draft(draft, edited)
   proved require arrows_are_whole(draft)

@@ -12,7 +12,7 @@ import ./races { conflict_on }
 pub data Hazard { upper: Size, lower: Size, trigger: Size }
 
 // ## The rule, as NOTES.md puts it
-// It shares nothing with the code below.
+// Of the code below, it shares only is_arrow, which has its own claim.
 
 // `receive` is the nearest receive at or above `row` on its line.
 pub spec fn is_trigger(events: [Event], receive: Int, row: Int) -> Bool {
