@@ -73,3 +73,24 @@ test "a cycle or a quota takes precedence over an overtake" {
   for _ in 0..995 { _ = run(edit state, "step a") }
   expect_refused(edit state, "arrow before:1 a", "quota a diagram has at most 1000 events")
 }
+
+test "a merge is refused while it would put crossing messages on a channel that's in order" {
+  (arrows, in_order, merged) = each(
+    ("arrow a db; arrow b before:2", "a db", "b -> db"),
+    ("arrow a db; arrow b before:2", "b db", "b -> db"),
+    ("arrow db a; arrow db before:2; move 2 b", "db a", "db -> b"),
+    ("arrow a b; arrow a before:2", "b a", "b -> b"),
+    // The channel that's in order has no messages, and a's line is empty.
+    ("arrow b db; arrow b before:2", "a db", "b -> db"),
+  )
+  var state = drawn("service a; service b; service db; {arrows}; fifo {in_order} on")
+  expect_refused(edit state, "merge a b", "overtake send 3 would overtake send 1 on {merged}")
+  expect run(edit state, each("fifo {in_order} off", "move 4 after:2")) == "ok"
+  expect run(edit state, "merge a b") == "ok"
+}
+
+test "a merge may leave messages crossing on a channel that isn't in order" {
+  var state = drawn("service a; service b; service db; arrow a db; arrow b before:2; fifo db a on")
+  expect run(edit state, "merge a b") == "ok"
+  expect rows(state) == "1@b 3@b 4@db 2@db"
+}

@@ -82,6 +82,7 @@ pub type Access = read | write
 pub type Edit =
   | add_service(name: Name, left_of: Name?)
   | drop_service(Name)
+  | merge(service: Name, into: Name)
   | add_step(place: Place, label: Label)
   | add_arrow(from: Place, to: Place, label: Label)
   | move(id: EventId, place: Place)
@@ -109,6 +110,7 @@ pub fn Diagram.apply(edit self, change: Edit) -> List<EventId> fails Refusal {
   match change {
     :add_service(name, left_of) => @add_service(name, left_of)
     :drop_service(name) => @drop_service(name)
+    :merge(service, into) => @merge(service, into)
     :add_step(place, label) => return [@add_step(place, label)]
     :add_arrow(from, to, label) => return @add_arrow(from, to, label)
     :move(id, place) => @move(id, place)
@@ -148,6 +150,29 @@ fn Diagram.drop_service(edit self, name: Name) {
   if @events.any(event => event.service == name) { fail Refusal.service_busy(name) }
   _ = @services.remove(@column_of(name))
   @in_order.retain(channel => channel.from != name and channel.to != name)
+}
+
+// No row changes, so every arrow still points down and there can't be a cycle. But messages that
+// cross may come to share a channel that's in order.
+fn Diagram.merge(edit self, service: Name, into: Name) {
+  column = @column_of(service)
+  if @column_of(into) == column { fail Refusal.same_service }
+
+  events = @events.map(event => Event { ..event, service: renamed(event.service, service, into) })
+  in_order = Set.of(@in_order.map(channel => Channel {
+    from: renamed(channel.from, service, into),
+    to: renamed(channel.to, service, into),
+  }))
+
+  @check_order(events, in_order)
+
+  _ = @services.remove(column)
+  @events = events
+  @in_order = in_order
+}
+
+fn renamed(name: Name, service: Name, into: Name) -> Name {
+  if name == service { into } else { name }
 }
 
 // ## Events

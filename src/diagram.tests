@@ -1,4 +1,5 @@
 import ./helpers { drawn, rows, run }
+import ./state { State }
 
 test "a step goes at the bottom of a line, or next to another event" {
   var state = drawn("service web; service cart")
@@ -174,4 +175,100 @@ test "held receives are listed by row, and the mark moves and is removed with it
   expect run(edit state, "layout").ends_with("\narrow 3 4\nheld 4\nend")
   expect run(edit state, "hold 4 off") == "ok"
   expect run(edit state, "layout").ends_with("\narrow 3 4\nend")
+}
+
+// ## Merging
+
+fn three_services(edits: Str) -> State { drawn("service a; service b; service db; {edits}") }
+
+// A view's lines, without its heading and its end.
+fn shown(edit state: State, view: Str) -> Text {
+  text = run(edit state, view)
+  lines = text.lines()
+  lines[1..lines.size - 1].join(" / ")
+}
+
+test "merged lines interleave as they're drawn, and the old name is free again" {
+  var state = three_services("step a one; step b two; step a three; step before:2 four")
+  expect run(edit state, "merge a b") == "ok"
+  expect run(edit state, "layout") == """
+    layout 8
+    service b
+    service db
+    event 1 1 b step one
+    event 4 2 b step four
+    event 2 3 b step two
+    event 3 4 b step three
+    end
+    """
+  expect run(edit state, "step a") == "error missing there's no service a"
+  expect run(edit state, "service a") == "ok"
+  expect run(edit state, "step a") == "ok 5"
+}
+
+test "a message between merged services becomes one like any other from a service to itself" {
+  var state = three_services("arrow a b charge; write 2 total; hold 2 on; merge b a")
+  expect run(edit state, "layout") == """
+    layout 7
+    service a
+    service db
+    event 1 1 a send charge
+    event 2 2 a receive
+    arrow 1 2
+    writes 2 total
+    held 2
+    end
+    """
+  expect run(edit state, "why 1 2") == "ok ordered 1@a -> 2@a"
+
+  var by_hand = drawn("service a; service db; arrow a a charge; write 2 total; hold 2 on")
+  expect shown(edit state, "picture") == shown(edit by_hand, "picture")
+}
+
+test "a merge can turn a race into a hazard" {
+  var state = three_services("arrow db a; arrow db b; write 2 x; write 4 x")
+  expect shown(edit state, "races") == "race 2 4 x"
+  expect run(edit state, "merge a b") == "ok"
+  expect shown(edit state, "races") == "hazard 2 4 x"
+  expect run(edit state, "why 2 4") == "ok ordered 2@b -> 4@b unless 4 arrives early"
+}
+
+test "a cure carries over a merge" {
+  var state =
+    three_services("arrow a db; arrow a db; write 2 x; write 4 x; fifo a db on; merge a b")
+  expect shown(edit state, "races") == ""
+  expect shown(edit state, "layout").ends_with(" / writes 4 x / fifo b db")
+  expect run(edit state, "fifo b db off") == "ok"
+  expect shown(edit state, "races") == "hazard 2 4 x"
+}
+
+test "a merge renames both ends of a channel, and lists each channel once" {
+  var state =
+    three_services("fifo a b on; fifo b a on; fifo a db on; fifo b db on; fifo db b on; merge a b")
+  in_order = "fifo b b / fifo b db / fifo db b"
+  expect shown(edit state, "layout") == "service b / service db / {in_order}"
+  expect run(edit state, "service a") == "ok"
+  expect shown(edit state, "layout") == "service b / service db / service a / {in_order}"
+}
+
+test "a merge needs two different services that are there" {
+  var state = drawn("service a; service b; service db")
+  before = copy state
+  for line in ["merge a nobody", "merge nobody a", "merge nobody nobody", "merge nobody else"] {
+    expect run(edit state, line) == "error missing there's no service nobody"
+  }
+
+  expect run(edit state, "merge a A") == "error itself name two different services"
+  for line in ["merge a", "merge a b db"] {
+    expect run(edit state, line) == "error syntax write: merge SERVICE INTO"
+  }
+
+  expect state == before and state.version == 3
+}
+
+test "the service that's merged into keeps its place, so a merge can rename one" {
+  var state = three_services("service pay before b; merge b pay")
+  expect state.diagram.services.join(" ") == "a pay db"
+  expect run(edit state, "merge a db") == "ok"
+  expect state.diagram.services.join(" ") == "pay db"
 }

@@ -3,7 +3,7 @@
 part edit_lemmas
 
 import ./chains { Chain, comes_before, has_cycle, is_chain }
-import ./channels { Channel, has_overtake, is_message, is_overtaken }
+import ./channels { between, Channel, has_overtake, is_message, is_overtaken }
 import ./diagram { Access, Diagram, Edit, Place }
 import ./event { are_one_arrow, arrows_are_whole, Event, EventId, ids_differ, is_arrow, Kind }
 import ./names { Label, Name, names_differ }
@@ -21,7 +21,7 @@ pub spec fn is_done(before: Diagram, after: Diagram, change: Edit, ids: [EventId
 spec fn services_after(services: [Name], change: Edit) -> [Name] {
   match change {
     :add_service(name, left_of) => with_service(services, name, left_of)
-    :drop_service(name) => without_name(services, name)
+    :drop_service(name) | :merge(name, _) => without_name(services, name)
     else => services
   }
 }
@@ -31,6 +31,7 @@ pub spec fn has_channels(before: Diagram, after: Diagram, change: Edit) -> Bool 
     after.in_order.has(channel) == match change {
       :fifo(named, is_on) if channel == named => is_on
       :drop_service(name) if channel.from == name or channel.to == name => false
+      :merge(service, into) => is_in_order_once_merged(before.in_order, channel, service, into)
       else => before.in_order.has(channel)
     }
   }
@@ -39,6 +40,7 @@ pub spec fn has_channels(before: Diagram, after: Diagram, change: Edit) -> Bool 
 spec fn is_outcome(before: [Event], after: [Event], change: Edit, ids: [EventId]) -> Bool {
   match change {
     :add_service(_, _) | :drop_service(_) | :fifo(_, _) => after == before
+    :merge(service, into) => is_merged(before, after, service, into)
     :add_step(place, label) => ids is [id] and has_new_step(before, after, id, place, label)
     :add_arrow(from, to, label) => has_new_arrow(before, after, ids, from, to, label)
     :move(id, place) => is_moved(before, after, id, place)
@@ -71,6 +73,7 @@ pub spec fn is_allowed(diagram: Diagram, change: Edit) -> Bool {
   match change {
     :add_service(name, left_of) => can_add_service(services, name, left_of)
     :drop_service(name) => can_drop_service(services, events, name)
+    :merge(service, into) => services.has(service) and services.has(into) and service != into
     :add_step(place, _) => has_place(services, events, place) and events.size + 1 <= 1_000
     :add_arrow(from, to, _) => has_place(services, events, from)
       and has_place(services, events, to)
@@ -103,6 +106,7 @@ pub spec fn makes_overtake(diagram: Diagram, change: Edit) -> Bool {
     :add_arrow(_, _, _) | :move(_, _) => any outcome: Outcome {
       is_asked_for(diagram, change, outcome) and has_overtake(outcome.events, diagram.in_order)
     }
+    :merge(service, into) => overtakes_once_merged(diagram, service, into)
     :fifo(channel, true) => any send in 0..diagram.events.size {
       any receive in 0..diagram.events.size {
         is_message(diagram.events, send, receive, channel)
@@ -150,6 +154,46 @@ pub spec fn with_service(services: [Name], name: Name, left_of: Name?) -> [Name]
 
 pub spec fn can_drop_service(services: [Name], events: [Event], name: Name) -> Bool {
   services.has(name) and every event in events { event.service != name }
+}
+
+// ## Merging
+
+pub spec fn once_merged(event: Event, service: Name, into: Name) -> Event {
+  if event.service == service { Event { ..event, service: into } } else { event }
+}
+
+pub spec fn is_merged(before: [Event], after: [Event], service: Name, into: Name) -> Bool {
+  after == before.map(event => once_merged(event, service, into))
+}
+
+// Some channel that becomes this one is in order.
+pub spec fn is_in_order_once_merged(
+  in_order: Set<Channel>,
+  channel: Channel,
+  service: Name,
+  into: Name,
+) -> Bool {
+  (from, to) = (channel.from, channel.to)
+  from != service
+    and to != service
+    and (in_order.has(channel)
+      or (from == into and in_order.has(Channel { from: service, to }))
+      or (to == into and in_order.has(Channel { from, to: service }))
+      or (from == into and to == into and in_order.has(Channel { from: service, to: service })))
+}
+
+spec fn overtakes_once_merged(diagram: Diagram, service: Name, into: Name) -> Bool {
+  events = diagram.events.map(event => once_merged(event, service, into))
+  any send in 0..events.size {
+    any receive in 0..events.size {
+      is_in_order_once_merged(
+        diagram.in_order,
+        between(events[send], events[receive]),
+        service,
+        into,
+      ) and is_overtaken(events, send, receive)
+    }
+  }
 }
 
 // ## Edits that move nothing

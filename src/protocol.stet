@@ -15,6 +15,7 @@ pub data Join { name: Name, view: View? }
 pub table Command | usage: Str                       | purpose: Str {
   service         | "service NAME [before SERVICE]"  | "add a service's line"
   drop            | "drop SERVICE"                   | "remove a service that has no events"
+  merge           | "merge SERVICE INTO"             | "put SERVICE's events on INTO's line, and remove SERVICE"
   step            | "step PLACE [LABEL]"             | "add a step at SERVICE (its bottom), before:ID or after:ID"
   arrow           | "arrow PLACE PLACE [LABEL]"      | "add a message from one place to another"
   move            | "move ID PLACE"                  | "move an event"
@@ -57,6 +58,7 @@ pub fn parse(line: Str) -> Request fails Refusal {
     ["service", name, "before", neighbor] =>
       :change(:add_service(parse_name(name), parse_name(neighbor)))
     ["drop", name] => :change(:drop_service(parse_name(name)))
+    ["merge", service, into] => :change(:merge(parse_name(service), parse_name(into)))
     ["step", place, ..] => :change(:add_step(parse_place(place), parse_label(words[2..])))
     ["arrow", from, to, ..] =>
       :change(:add_arrow(parse_place(from), parse_place(to), parse_label(words[3..])))

@@ -20,3 +20,5 @@ test "why needs two events" {
 test "help lists the cures" {
   expect help().contains(each("\nhold ID on|off  ", "\nfifo FROM TO on|off  "))
 }
+
+test "help lists merge" { expect help().contains("\nmerge SERVICE INTO  ") }

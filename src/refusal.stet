@@ -18,6 +18,7 @@ pub type Refusal =
   | not_touched(id: EventId, name: Name)
   | service_exists(Name)
   | service_busy(Name)
+  | same_service
   | same_event
   | not_a_receive(EventId)
   | cycle(chain: List<Text>)
@@ -41,6 +42,7 @@ pub fn Refusal.message(self) -> Text {
     :not_touched(id, name) => "missing event {id} doesn't touch {name}"
     :service_exists(name) => "exists there's already a service {name}"
     :service_busy(name) => "busy {name} still has events"
+    :same_service => "itself name two different services"
     :same_event => "itself name two different events"
     :not_a_receive(id) => "kind event {id} isn't a receive"
     :cycle(chain) => "cycle an event would come before itself: {chain.join(" -> ")}"
