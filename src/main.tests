@@ -209,6 +209,8 @@ test "each kind of edit survives a power failure, and so does the count of IDs" 
     "move 3 before:2",
     "remove 4",
     "step a",
+    "service d",
+    "merge b d",
   ]
   with_server(() => {
     var unbroken = State.new()
@@ -221,7 +223,7 @@ test "each kind of edit survives a power failure, and so does the count of IDs" 
       expect send("ann-{i + 1}", "layout") == "{helpers.run(edit unbroken, "layout")}\n"
     }
 
-    expect unbroken.version == edits.size and helpers.rows(unbroken) == "2@b 1@a 5@a"
+    expect unbroken.version == edits.size and helpers.rows(unbroken) == "2@d 1@a 5@a"
   })
 }
 
@@ -270,6 +272,22 @@ test "an engineer gets the picture on joining, and after everyone's edits" {
 
     expect send("bob", "remove 7").starts_with("error missing")
     expect receive("ann") == "" and receive("bob") == ""
+  })
+}
+
+test "a merge is one edit, which is mirrored and saved" {
+  with_server(() => {
+    join("ann")
+    _ = send("ann", "service a\nservice b\nservice db")
+    _ = send("bob", "join bob layout")
+    expect send("ann", "step a\nstep a\nmerge a b") == "ok 1\nok 2\nok\n"
+    merged = "service b\nservice db\nevent 1 1 b step\nevent 2 2 b step\nend\n"
+    expect receive("bob").ends_with("update layout 6 ann: merge a b\n{merged}")
+
+    power_loss()
+    start([])
+    join("cat")
+    expect send("cat", "layout") == "layout 6\n{merged}"
   })
 }
 
@@ -362,6 +380,30 @@ test "of a fifo and a move that together make an overtake, only one is accepted"
   })
 }
 
+test "of a fifo and a merge that together make an overtake, only one is accepted" {
+  with_server(() => {
+    for name in ["ann", "bob"] { join(name) }
+    _ = send("ann", "service a\nservice b\nservice db\narrow a db\narrow b before:2")
+    edits = [("ann", "fifo b db on"), ("bob", "merge a b")]
+    replies =
+      simulate(only: [], () => tasks.map(edits, ((name, line)) => send(name, line))).sorted()
+    expect replies == ["error overtake send 3 would overtake send 1 on b -> db\n", "ok\n"]
+  })
+}
+
+test "when two services are merged into each other at once, one is left, with all the events" {
+  with_server(() => {
+    for name in ["ann", "bob"] { join(name) }
+    _ = send("ann", "service a\nservice b\nstep a\nstep b")
+    edits = [("ann", "merge a b"), ("bob", "merge b a")]
+    replies = simulate(only: [], () => tasks.map(edits, ((name, line)) => send(name, line)))
+    (gone, kept) = if replies[0] == "ok\n" { ("a", "b") } else { ("b", "a") }
+    expect replies.sorted() == ["error missing there's no service {gone}\n", "ok\n"]
+    expect send("ann", "layout")
+      == "layout 5\nservice {kept}\nevent 1 1 {kept} step\nevent 2 2 {kept} step\nend\n"
+  })
+}
+
 test "five engineers who edit at once end with the same layout, and never go back" {
   with_server(() => {
     names = ["ann", "bob", "cat", "dan", "eve"]
@@ -415,6 +457,21 @@ test "whatever fails, an arrow is saved whole or not at all, and one that anyone
     was_dropped = layout == "layout 1\nservice web\nend\n"
     expect was_saved
       or (was_dropped and not reply.starts_with("ok") and not update.contains("arrow"))
+  })
+}
+
+test "whatever fails, a merge is saved whole or not at all, and one that was confirmed is kept" {
+  edits = "service a; service b; arrow a b; fifo a b on"
+  var apart = helpers.drawn(edits), merged = helpers.drawn("{edits}; merge a b")
+  with_server(() => {
+    join("ann")
+    _ = send("ann", edits.replace("; ", "\n"))
+    reply = simulate(() => send("ann", "merge a b"))
+
+    join("bob")
+    layout = send("bob", "layout")
+    expect layout == "{helpers.run(edit merged, "layout")}\n"
+      or (layout == "{helpers.run(edit apart, "layout")}\n" and not reply.starts_with("ok"))
   })
 }
 

@@ -166,15 +166,17 @@ fn Model.spot_on(self, line: Int, edit rng: random.Rng) -> Spot {
 // A command, and the reply that it should get unless it makes a cycle or an overtake.
 data Exchange { command: Text, reply: Text = "ok" }
 
-// Makes a random edit, even if that makes a cycle or an overtake.
-fn Model.random_edit(edit self, edit rng: random.Rng) -> Exchange {
+// Makes a random edit, even if that makes a cycle or an overtake. `by_row` has the IDs as they're
+// drawn, which only a merge needs.
+fn Model.random_edit(edit self, by_row: [Int], edit rng: random.Rng) -> Exchange {
   if @services.is_empty() { return @add_service(edit rng) }
-  match rng.below(14) {
+  match rng.below(15) {
     0 => @add_service(edit rng)
     1 => @drop_service(edit rng)
     2 => @stale_edit(edit rng)
     3 => @hold(edit rng)
     4 => @fifo(edit rng)
+    5 => @merge(random_service(edit rng), random_service(edit rng), by_row)
     else => @edit_events(edit rng)
   }
 }
@@ -215,6 +217,28 @@ fn Model.drop_service(edit self, edit rng: random.Rng) -> Exchange {
   @services.remove(column)
   @lines.remove(column)
   @in_order.retain(((from, to)) => from != name and to != name)
+  Exchange { command }
+}
+
+fn Model.merge(edit self, service: Text, into: Text, by_row: [Int]) -> Exchange {
+  command = "merge {service} {into}"
+  gone = @services.find(service) else return no_service(command, service)
+  kept = @services.find(into) else return no_service(command, into)
+  if gone == kept {
+    return Exchange { command, reply: "error itself name two different services" }
+  }
+
+  @lines[kept] = by_row.filter(id => @lines[gone].has(id) or @lines[kept].has(id))
+  @services.remove(gone)
+  @lines.remove(gone)
+  for other in service_names {
+    if @in_order.swap_remove((service, other)) { @in_order.add((into, other)) }
+  }
+
+  for other in service_names {
+    if @in_order.swap_remove((other, service)) { @in_order.add((other, into)) }
+  }
+
   Exchange { command }
 }
 
@@ -583,6 +607,7 @@ const kinds_to_reach: List<Text> = [
   "race on x", "race on y", "race on x y", "receive lowered",
   "hold ok", "hold kind", "hold missing", "fifo ok", "fifo missing",
   "fifo overtake", "arrow overtake", "move overtake", "hazard",
+  "merge ok", "merge missing", "merge itself",
 ]
 
 test "random edits agree with the model" {
@@ -592,8 +617,8 @@ test "random edits agree with the model" {
     var state = drawn("service a; service b; service c; service d")
     for _ in 0..100 {
       var edited = copy model
-      exchange = edited.random_edit(edit rng)
       rows_before = ids_by_row(state)
+      exchange = edited.random_edit(rows_before, edit rng)
       reply = run(edit state, exchange.command)
       seen.increment(kind_of(exchange.command, reply))
       if edited.order().any(((a, b)) => a == b) {
@@ -679,4 +704,51 @@ test "hazards and their cures agree with the model on three busy lines" {
   }
 
   expect ["hold", "fifo", "both"].filter(cure => (seen.get(cure) else 0) < 20) == []
+}
+
+// Among edits of every kind, few merges meet crossing messages. Here each pair of lines is tried.
+test "merges agree with the model on four busy lines, and keep every row and every order" {
+  var seen = Map<Text, Int>()
+  for seed in 0..60 {
+    var rng = random.new(seed), model = Model {}
+    var state = drawn("service a; service b; service c; service d")
+    for _ in 0..40 {
+      var edited = copy model
+      exchange = match rng.below(8) {
+        0 => edited.add_arrow(edit rng)
+        1 => edited.hold(edit rng)
+        2 => edited.fifo(edit rng)
+        else => edited.edit_events(edit rng)
+      }
+
+      if run(edit state, exchange.command).starts_with("ok") { model = edited }
+    }
+
+    for service in model.services {
+      for into in model.services {
+        seen.increment(expect_right_merge(model, state, service, into))
+      }
+    }
+  }
+
+  expect ["merge ok", "merge overtake"].filter(kind => (seen.get(kind) else 0) < 100) == []
+}
+
+// Returns the kind of reply that it got.
+fn expect_right_merge(model: Model, before: State, service: Text, into: Text) -> Text {
+  var merged = copy model, state = copy before
+  exchange = merged.merge(service, into, ids_by_row(before))
+  reply = run(edit state, exchange.command)
+  if merged.overtakes().is_empty() {
+    expect reply == exchange.reply
+    expect ids_by_row(state) == ids_by_row(before)
+    expect_same_layout(merged, run(edit state, "layout"))
+    expect_same_picture(merged, run(edit state, "picture"))
+    expect merged.order().has_all(model.order())
+  } else {
+    expect_real_overtake(merged, model.next_id, reply)
+    expect state == before
+  }
+
+  kind_of(exchange.command, reply)
 }
