@@ -1,7 +1,7 @@
 // The diagram, and the edits that it accepts. Only this module can change one.
 import server/store
 import ./chains { arrows_point_down, Chain, comes_before, has_cycle, is_chain }
-import ./channels { Channel, has_overtake }
+import ./channels { between, Channel, has_overtake, Message }
 import ./edits
 import ./event { are_one_arrow, arrows_are_whole, Event, EventId, ids_differ, marks_differ }
 import ./names { Label, Name, names_differ }
@@ -64,6 +64,36 @@ pub proof fn cures_move_nothing(before: Diagram, after: Diagram, change: Edit, a
       chains.is_link(after.events, from, to) == chains.is_link(before.events, from, to)
     }
   }
+}
+
+// **Merges.** No event is added or lost, and each keeps its row and everything but its service.
+pub proof fn merge_keeps_events(before: Diagram, after: Diagram, change: Edit) {
+  require change is :merge(_, _), edits.is_done(before, after, change, [])
+  claim after.events.size == before.events.size
+  claim every row, event in before.events {
+    after.events[row] == Event { ..event, service: after.events[row].service }
+  }
+}
+
+// **No new races.** If one event came before another, it still does after a merge.
+pub proof fn merge_keeps_order(before: Diagram, after: Diagram, change: Edit, a: Size, b: Size) {
+  require change is :merge(_, _), edits.is_done(before, after, change, [])
+  claim if comes_before(before.events, a, b) { comes_before(after.events, a, b) }
+  claim if is_race(after.events, a, b) { is_race(before.events, a, b) }
+
+  prove every from: Int {
+    every to: Int {
+      if chains.is_link(before.events, from, to) { chains.is_link(after.events, from, to) }
+    }
+  }
+}
+
+// **No lost fifo.** A message whose channel was in order is still on such a channel after a merge.
+pub proof fn merge_keeps_fifo(before: Diagram, after: Diagram, change: Edit, message: Message) {
+  require change is :merge(_, _), edits.is_done(before, after, change, [])
+  require channels.is_message(before.events, message.send, message.receive, message.channel)
+  require before.in_order.has(message.channel)
+  claim after.in_order.has(between(after.events[message.send], after.events[message.receive]))
 }
 
 pub Diagram is store.Row
@@ -155,6 +185,9 @@ fn Diagram.drop_service(edit self, name: Name) {
 // No row changes, so every arrow still points down and there can't be a cycle. But messages that
 // cross may come to share a channel that's in order.
 fn Diagram.merge(edit self, service: Name, into: Name) {
+  claim succeeds == edits.is_valid(old self, :merge(service, into))
+  claim if succeeds { edits.is_done(old self, self, :merge(service, into), []) }
+
   column = @column_of(service)
   if @column_of(into) == column { fail Refusal.same_service }
 
