@@ -80,12 +80,6 @@ pub proof fn merge_keeps_order(before: Diagram, after: Diagram, change: Edit, a:
   require change is :merge(_, _), edits.is_done(before, after, change, [])
   claim if comes_before(before.events, a, b) { comes_before(after.events, a, b) }
   claim if is_race(after.events, a, b) { is_race(before.events, a, b) }
-
-  prove every from: Int {
-    every to: Int {
-      if chains.is_link(before.events, from, to) { chains.is_link(after.events, from, to) }
-    }
-  }
 }
 
 // **No lost fifo.** A message whose channel was in order is still on such a channel after a merge.
