@@ -1,5 +1,5 @@
 // Runs the built server on the most hazards that the quotas allow, with the longest names and every
-// channel in order, and reads it back after a kill.
+// channel in order, and reads it back after a kill. Then it merges all the services into one.
 import exec
 import net
 import settings
@@ -42,6 +42,19 @@ fn prompt_view(editor: net.Conn, view: Str) -> Text {
   text
 }
 
+// It ends with every message on one channel that's in order, so no hazard is left.
+fn merge_all(editor: net.Conn) {
+  last = service(senders)
+  for i in 0..senders { expect_ok(editor, "merge {service(i)} {last}") }
+
+  layout = prompt_view(editor, "layout")
+  if layout.count("\nservice ") != 1 { panic("a merged service is still there") }
+  if layout.count("\nevent ") != 2 * arrows { panic("the merges added or lost an event") }
+  if not prompt_view(editor, "picture").ends_with("\nno races\nin order: {last} -> {last}\nend\n") {
+    panic("the merges left the wrong hazards or channels")
+  }
+}
+
 fn main() {
   port = settings.port("PORT") else panic("PORT isn't set")
   server = start_server(port)
@@ -62,5 +75,6 @@ fn main() {
   reader = net.connect("127.0.0.1", port)
   expect_ok(reader, "join bob off")
   if ask(reader, "layout", "\nend\n") != layout { panic("the diagram changed in a restart") }
+  merge_all(reader)
   if exec.stop(restarted, :term, 10s) is not :exited(0) { panic("the server didn't stop cleanly") }
 }
