@@ -93,6 +93,22 @@ An event in a hazard is drawn `!`, or `✗` if it also races. There are two limi
 - Each pair is judged with all other messages arriving as drawn. So a swap that takes two early messages may not be flagged.
 - A timer has to be drawn as a service's message to itself. Drawn as a step, it's taken to follow whatever is above it.
 
+## Merging and renaming
+`merge SERVICE INTO` makes two services one, in a single edit. All of SERVICE's events go on INTO's line, and SERVICE is removed, so its name is free again.
+- Every event keeps its row, so the lines interleave just as they're drawn. A message between the two becomes one from INTO to itself.
+- `fifo` settings carry over, with INTO in place of SERVICE at either end. Where several channels become one, it's in order if any of them was.
+- A merge never makes a new race, but it can make a hazard.
+- If it would leave messages crossing on a channel that's in order, it gets `error overtake` and changes nothing. Uncross them, or turn off each `fifo` that would carry over to that channel, and merge again.
+
+To rename a service, send `service NEW before OLD`, and then `merge OLD NEW`. That needs room for one more service. Here pay becomes payments:
+
+```
+> service payments before pay
+ok
+> merge pay payments
+ok
+```
+
 ## The protocol
 The first line is `join NAME [picture|layout|races|off]`. After that, each line is a command. A PLACE is `SERVICE` for the bottom of its line, `before:ID` or `after:ID`.
 
@@ -100,6 +116,7 @@ The first line is `join NAME [picture|layout|races|off]`. After that, each line 
 |-|-|
 | `service NAME [before SERVICE]` | Adds a service's line |
 | `drop SERVICE` | Removes a service that has no events |
+| `merge SERVICE INTO` | Puts all of SERVICE's events on INTO's line, and removes SERVICE |
 | `step PLACE [LABEL]` | Adds a step, and replies `ok ID` |
 | `arrow PLACE PLACE [LABEL]` | Adds a message, and replies `ok SEND RECEIVE` with the IDs of its ends |
 | `move ID PLACE` | Moves an event along its line, or to another |
@@ -149,22 +166,28 @@ Hazards and their cures:
 - `hold` and `fifo` change no event's row, and neither add nor remove a chain or a race.
 
 Edits:
-- An edit is accepted exactly when it's valid: all that it names is there, it keeps within the quotas, and it makes no cycle and no overtake. Also, a new service needs a new name, a dropped one has to be empty, an event can't move next to itself, only a receive can be held, and `clear` needs something to clear.
+- An edit is accepted exactly when it's valid: all that it names is there, it keeps within the quotas, and it makes no cycle and no overtake. Also, a new service needs a new name, a dropped one has to be empty, a merge needs two different services, an event can't move next to itself, only a receive can be held, and `clear` needs something to clear.
 - An edit is refused as a cycle exactly when it's otherwise valid, and making it would have an event come before itself. The chain that's found is such a cycle.
 - An edit is refused as an overtake exactly when it's otherwise valid, and making it would leave two messages received out of order on a channel that's in order.
-- An accepted edit does what was asked and nothing else. A new or moved event is at the place that was named. Every other event keeps its ID, service, label, reads, writes and hold, and its order on its line, though its row may change. Only `fifo` and `drop` change which channels are in order, and only those that they name.
+- An accepted edit does what was asked and nothing else. A new or moved event is at the place that was named. Every other event keeps its ID, label, reads, writes and hold, its order on its line, and its service unless that's merged away, though its row may change. Only `fifo`, `drop` and `merge` change which channels are in order, and only for the channel or the services that they name.
 - A refused edit leaves the diagram and its version as they were. An accepted one adds 1 to the version.
 - No two events share an ID, and a removed event's ID is never used again.
 
+Merges:
+- A merge moves just SERVICE's events to INTO's line, and removes SERVICE. The other services keep their order.
+- It adds and loses no event, and changes no event's ID, row, label, reads, writes or hold.
+- If one event came before another, it still does after a merge, and any pair that races after a merge raced before it.
+- A channel is in order after a merge exactly when one that became it was. So a message whose channel was in order is still on such a channel.
+
 ### Only tested
 The proofs start at a command that has been parsed. Apart from the first words of `why`'s reply, they stop before an answer is turned into text, and they don't cover connections or the disk.
-- Reading commands, choosing any error other than `cycle` or `overtake`, and writing out IDs, chains, races, hazards, the end of `why`'s reply, the sends in `error overtake`, and views. 12,000 random edits of every kind are compared with a slow model, including ones that name what has been removed. So are the hazards in 160 diagrams that are crowded with cures.
+- Reading commands, choosing any error other than `cycle` or `overtake`, and writing out IDs, chains, races, hazards, the end of `why`'s reply, the sends in `error overtake`, and views. 12,000 random edits of every kind are compared with a slow model, including ones that name what has been removed. So are the hazards in 160 diagrams that are crowded with cures, and every merge of two lines in 60 more.
 - Drawing the picture. A test follows each arrow's strokes from its send to its receive, in all of the model's pictures, for any three arrows among three services, and in tangles of sixty.
 - Which rows events on different lines get, beyond arrows pointing down. The random edits check that an event is only lowered past another when it has to be.
 - Watchers end up with the same diagram, and never go back to an older one, even when five edit at once. Nobody sees an edit before it's saved.
-- An edit that got `ok` survives a crash or a power failure, and so does the count of IDs.
+- An edit that got `ok` survives a crash or a power failure, and so does the count of IDs. A merge is saved whole or not at all.
 - A connection is closed for a stall or a late join, and not for slow typing.
-- The largest diagram works over real sockets, with 20 watchers. So does one with over 120,000 hazards and every channel in order, whose views stay prompt.
+- The largest diagram works over real sockets, with 20 watchers. So does one with over 120,000 hazards and every channel in order, whose views stay prompt, and whose services can all be merged into one.
 - A data folder from before `hold` and `fifo` opens unchanged, whether its server was stopped or killed.
 
 ### Checked at run time
