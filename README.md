@@ -156,34 +156,34 @@ Order and races:
 - A race is found exactly when two unordered events touch the same data and at least one writes. Each pair is found once, with just the data that it races on, and no name twice.
 - A chain is found exactly when one event comes before the other, and each of its links is in the diagram. So if one event writes what another uses, there's either a race or a chain, and never both.
 - `why` answers for any two different events in the diagram. Its reply begins `ok ordered` if either comes before the other, `ok race` if they race, and `ok unordered` otherwise.
-- For the picture, each arrow is given a lane from its send's row to its own receive's, which no other arrow has on those rows.
+- In the picture, each arrow is given a lane to run down, from its send's row to its receive's. No two arrows have the same lane on the same row.
 
 Hazards and their cures:
 - A hazard is found exactly when the rule above says so. Each pair is found once, in order of rows, and no pair is both a hazard and a race.
-- The search that `why` uses finds an early receive for just those pairs, and it's the lower event's trigger.
-- If a service's receives from two different senders write the same data, they're found to be a hazard whichever channels are in order, provided that the first doesn't come before the second's send, and nothing is held below the first, down to the second.
+- `why` finds just those hazards, and the early receive that it finds is the lower event's trigger.
+- `fifo` alone never cures a hazard between two receives that have different senders and write the same data. This is proved where the lower receive isn't held, and nor is any on the rows between them.
 - No message overtakes another on a channel that's in order.
 - `hold` and `fifo` change no event's row, and neither add nor remove a chain or a race.
 
 Edits:
 - An edit is accepted exactly when it's valid: all that it names is there, it keeps within the quotas, and it makes no cycle and no overtake. Also, a new service needs a new name, a dropped one has to be empty, a merge needs two different services, an event can't move next to itself, only a receive can be held, and `clear` needs something to clear.
-- An edit is refused as a cycle exactly when it's otherwise valid, and making it would have an event come before itself. The chain that's found is such a cycle.
-- An edit is refused as an overtake exactly when it's otherwise valid, and making it would leave two messages received out of order on a channel that's in order.
-- An accepted edit does what was asked and nothing else. A new or moved event is at the place that was named. Every other event keeps its ID, label, reads, writes and hold, its order on its line, and its service unless that's merged away, though its row may change. Only `fifo`, `drop` and `merge` change which channels are in order, and only for the channel or the services that they name.
+- Cycles and overtakes are checked last. An edit that gets that far is refused as a cycle exactly when it would have an event come before itself, and the chain that's found is such a cycle. Otherwise, it's refused as an overtake exactly when it would leave two messages crossing on a channel that's in order.
+- An accepted edit does what was asked, and a new or moved event is at the place that was named. Other events may change rows, but keep their order on each line. Nothing else about them changes, except their service in a merge.
+- Only `fifo`, `drop` and `merge` change which channels are in order, and only for the channel or the services that they name.
 - A refused edit leaves the diagram and its version as they were. An accepted one adds 1 to the version.
 - No two events share an ID, and a removed event's ID is never used again.
 
 Merges:
 - A merge moves just SERVICE's events to INTO's line, and removes SERVICE. The other services keep their order.
 - It adds and loses no event, and changes no event's ID, row, label, reads, writes or hold.
-- If one event came before another, it still does after a merge, and any pair that races after a merge raced before it.
+- If one event came before another, it still does after a merge, and any pair that races after a merge raced before it. Hazards may come or go.
 - A channel is in order after a merge exactly when one that became it was. So a message whose channel was in order is still on such a channel.
 
 ### Only tested
-The proofs start at a command that has been parsed. Apart from the first words of `why`'s reply, they stop before an answer is turned into text, and they don't cover connections or the disk.
-- Reading commands, choosing any error other than `cycle` or `overtake`, and writing out IDs, chains, races, hazards, the end of `why`'s reply, the sends in `error overtake`, and views. 12,000 random edits of every kind are compared with a slow model, including ones that name what has been removed. So are the hazards in 160 diagrams that are crowded with cures, and every merge of two lines in 60 more.
+The proofs start at a command that has been parsed. Apart from the first words of `why`'s reply, they stop before an answer is turned into text, and they don't cover connections or the disk. So a valid edit can still get `error unsaved` or `error unsure`.
+- Reading commands, passing them to the proved code, choosing any error other than `cycle` or `overtake`, and writing out IDs, chains, races, hazards, the end of `why`'s reply, the sends in `error overtake`, and views. 12,000 random edits of every kind are compared with a slow model, including ones that name what has been removed. So are the hazards in 160 diagrams that are crowded with cures, and every merge of two lines in 60 more.
 - Drawing the picture. A test follows each arrow's strokes from its send to its receive, in all of the model's pictures, for any three arrows among three services, and in tangles of sixty.
-- Which rows events on different lines get, beyond arrows pointing down. The random edits check that an event is only lowered past another when it has to be.
+- Which rows events on different lines get, beyond arrows pointing down. The random edits check that only a receive, and what has to follow it, is lowered past other events.
 - Watchers end up with the same diagram, and never go back to an older one, even when five edit at once. Nobody sees an edit before it's saved.
 - An edit that got `ok` survives a crash or a power failure, and so does the count of IDs. A merge is saved whole or not at all.
 - A connection is closed for a stall or a late join, and not for slow typing.
@@ -191,7 +191,7 @@ The proofs start at a command that has been parsed. Apart from the first words o
 - A data folder from before `hold` and `fifo` opens unchanged, whether its server was stopped or killed.
 
 ### Checked at run time
-- The proofs are about calls that finish. `why` and the search for races are proved not to panic. Elsewhere, an index or a sum that isn't proved to be in range, such as the next ID, is checked as it runs.
+- The proofs are about calls that finish. `why` and the searches for races and hazards are proved not to panic. Elsewhere, an index or a sum that isn't proved to be in range, such as the next ID, is checked as it runs.
 - A diagram that's read from disk is checked: its arrows are whole and point down, its events' services exist, its IDs are below the next one, and it has no ID or service twice, nor a name twice in one event's reads or writes. It isn't checked again for overtakes.
 
 ## The files in src/
