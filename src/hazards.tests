@@ -122,3 +122,76 @@ test "hazards end the layout, by row, and each has all its data" {
   expect run(edit state, "layout")
     .ends_with("\nheld 7\nfifo a b\nrace 1 5 z\nhazard 5 4 x y\nhazard 5 2 x\nhazard 4 2 x\nend")
 }
+
+// ## Swaps that involve more than one line
+
+fn four_services(edits: Str) -> State {
+  drawn("service a; service b; service c; service db; {edits}")
+}
+
+test "one slow message lets a whole call go first" {
+  var state = four_services("arrow a db; arrow b db; arrow db c; arrow c db; write 2 x; write 8 x")
+  expect flagged(edit state) == "hazard 2 8 x"
+  expect run(edit state, "why 2 8") == "ok ordered 2@db -> 8@db unless 4 arrives early"
+  expect flagged_after(edit state, each("hold 4 on", "hold 8 on")) == ""
+}
+
+test "a channel that's in order is no cure while its sends can swap" {
+  var state = four_services(
+    "arrow a c; arrow c db; arrow b c; arrow c db; write 4 x; write 8 x; fifo c db on"
+  )
+  expect flagged(edit state) == "hazard 4 8 x"
+  expect run(edit state, "why 4 8") == "ok ordered 4@db -> 8@db unless 8 arrives early"
+  expect flagged_after(edit state, "hold 6 on") == ""
+  expect flagged_after(edit state, "fifo c db off") == "hazard 4 8 x"
+}
+
+test "events on two lines can be a hazard" {
+  var state = four_services("arrow a db; arrow b db; arrow db c; write 2 x; read 6 x")
+  expect flagged(edit state) == "hazard 2 6 x"
+  expect run(edit state, "why 6 2") == "ok ordered 2@db -> 5@db -> 6@c unless 4 arrives early"
+  expect run(edit state, "picture") == """
+    picture 9
+       a         b         c         db
+    1  ●──────────────────────╮      │
+    2  │         │         │  ╰─────>!         (from 1) [writes x] HAZARD
+    3  │         ●────────────╮      │
+    4  │         │         │  ╰─────>●         (from 3)
+    5  │         │         │  ╭──────●
+    6  │         │         !<─╯      │         (from 5) [reads x] HAZARD
+    no races
+    ! 2 and 6 could swap on x
+    end
+    """
+  expect flagged_after(edit state, "hold 6 on") == "hazard 2 6 x"
+  expect flagged_after(edit state, "hold 4 on") == ""
+}
+
+test "after two calls at once, what follows the second reply doesn't wait for the first" {
+  var state =
+    four_services("arrow a b; arrow a c; arrow b a; arrow c a; arrow a db; write 2 x; read 10 x")
+  expect flagged(edit state) == "hazard 2 10 x"
+  expect run(edit state, "why 2 10").ends_with(" unless 8 arrives early")
+  expect flagged_after(edit state, "hold 8 on") == ""
+}
+
+test "calls that are made one by one need nothing held" {
+  var state =
+    four_services("arrow a b; arrow b a; arrow a c; arrow c a; arrow a db; write 2 x; read 10 x")
+  expect flagged(edit state) == ""
+}
+
+test "a channel that's in order protects what follows on other lines" {
+  var state = four_services("arrow a db; arrow b db; arrow a db; arrow db c; write 2 x; read 8 x")
+  expect flagged(edit state) == "hazard 2 8 x"
+  expect run(edit state, "why 2 8").ends_with(" unless 6 arrives early")
+  expect flagged_after(edit state, "fifo a db on") == ""
+}
+
+test "messages that are passed on keep their order only if both channels do" {
+  var state = four_services(
+    "arrow a c; arrow c db; arrow a c; arrow c db; write 4 x; write 8 x; fifo c db on"
+  )
+  expect flagged(edit state) == "hazard 4 8 x"
+  expect flagged_after(edit state, "fifo a c on") == ""
+}
