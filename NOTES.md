@@ -11,14 +11,17 @@
 5. An edit does what I asked and nothing else. Assigning rows never reorders a service's line, and a refused edit changes nothing.
 6. Everyone who is watching ends up seeing the same diagram, and it never goes back to an older one.
 7. An edit that I was told is `ok` is still there after a crash.
-8. A hazard is flagged exactly when this rule says so, once for each pair, and no pair is both a hazard and a race. An event's trigger is the nearest receive at or above it on its line. Events A and B, with A above B on one line, are a hazard when they touch the same data, at least one writes it, and B's trigger R is below A, unless:
-   - A is R's send, or comes before that send;
-   - R is held; or
-   - R's channel is in order, and an earlier receive on that channel is A's trigger, or is held and below A.
+8. A hazard is flagged exactly when this rule says so, once for each pair. Events A and B, on any lines, are a hazard when they touch the same data, at least one writes it, and A comes before B, but B doesn't wait for A. An event's trigger is the nearest receive at or above it on its line, and an event waits for just these:
+   - A receive waits for its send.
+   - A step or a send waits for the event just above it on its line.
+   - A held receive waits for everything above it on its line.
+   - On a channel that's in order, if one message's send waits for another's, its receive waits for every event whose trigger is the other's receive.
+   - An event also waits for whatever those wait for.
 9. No combination of accepted edits has one message overtake another on a channel that's in order.
 10. `hold` and `fifo` never change a row, a chain or a race.
 11. A merge adds and loses no event, and changes no event's ID, row, label, reads, writes or hold.
 12. If one event came before another, it still does after a merge, so a merge never makes a new race.
+13. If two events touch the same data and at least one writes it, exactly one of these is true: they're flagged as a race, they're flagged as a hazard, or one waits for the other.
 
 ## Other rules
 - A server has one diagram, and there's no undo.

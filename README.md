@@ -50,7 +50,7 @@ ok
 An *event* is a step, or either end of an arrow, and the number beside it is its ID. One event *comes before* another if a *chain* leads there, going down services' lines and along arrows. Just being on a higher row doesn't count.
 
 ## Hazards
-Two events on one line never race, but they could still swap, if a message arrived earlier than it's drawn. That's a *hazard*. Here, on a new diagram with the services stock, pay and db, nothing makes pay's message wait for stock's:
+If one event comes before another, they don't race. But they could still swap, if one message arrived earlier than it's drawn, or another later. That's a *hazard*. Here, on a new diagram with the services stock, pay and db, nothing makes pay's message wait for stock's:
 
 ```
 > arrow stock db reserved
@@ -84,14 +84,22 @@ There are two cures, and both are off at first:
 - `hold` says that a receive is *held*: its service keeps that message waiting until everything above it is done. The picture shows `(from 3, held)`.
 - `fifo` says that a *channel*, which is all the messages from one service to another or to itself, is *in order*: they're handled in the order sent. The picture ends with `in order: stock -> db`. An edit that would have one of them overtake another gets `error overtake`, unless there's another reason to refuse it. Dropping a service forgets its channels.
 
-An event's *trigger* is the nearest receive at or above it on its line. Events A and B, with A above B on one line, are a hazard when they touch the same data, at least one writes it, and B's trigger R is below A, unless:
-- A is R's send, or comes before that send;
-- R is held; or
-- R's channel is in order, and an earlier receive on that channel is A's trigger, or is held and below A.
+### The rule
+An event's *trigger* is the nearest receive at or above it on its line. An event *waits for* just these:
+- A receive waits for its send.
+- A step or a send waits for the event just above it on its line.
+- A held receive waits for everything above it on its line.
+- On a channel that's in order, if one message's send waits for another's, its receive waits for every event whose trigger is the other's receive. So `fifo` is no cure while the sends can swap.
+- An event also waits for whatever those wait for.
 
-An event in a hazard is drawn `!`, or `✗` if it also races. There are two limits:
-- Each pair is judged with all other messages arriving as drawn. So a swap that takes two early messages may not be flagged.
-- A timer has to be drawn as a service's message to itself. Drawn as a step, it's taken to follow whatever is above it.
+A and B, on any lines, are a hazard exactly when they touch the same data, at least one writes it, and A comes before B, but B doesn't wait for A. An event in a hazard is drawn `!`, or `✗` if it also races.
+
+For a hazard, `why` ends `unless ID arrives early`. Of the receives on any chain from A to B, ID is the lowest in the picture that isn't held, doesn't wait for A, and whose send doesn't come after A. It may not be on the chain that's shown, and holding it may leave the hazard with another cause.
+
+The rule has these limits:
+- It errs toward warning. An unheld reply doesn't wait for the caller's steps after its request, even if your service would always finish them first. If it would, hold the reply.
+- It knows only what's drawn, so it doesn't allow for a message that's lost or delivered twice.
+- A step or a send is taken to follow whatever is just above it. So a timer has to be drawn as a service's message to itself.
 
 ## Merging and renaming
 `merge SERVICE INTO` makes two services one, in a single edit. All of SERVICE's events go on INTO's line, and SERVICE is removed, so its name is free again.
@@ -201,7 +209,7 @@ The proofs start at a command that has been parsed. Apart from the first words o
 | chains | What "comes before" means, for the claims |
 | edits, edit_lemmas | What each edit should do and when it's valid, for the claims |
 | order, rows, races | Finding chains, assigning rows and finding races |
-| channels, hazards | Finding overtakes and hazards |
+| channels, waits, hazards | Finding overtakes, what each event waits for, and hazards |
 | protocol, refusal, queries | Commands and replies |
 | views, picture, mirror | Showing the diagram, once for all clients |
 | state, talk, main | What's saved, one connection, and starting up |

@@ -55,8 +55,7 @@ fn why(diagram: Diagram, one: EventId, other: EventId) -> Text {
 // Takes the rows of two events, in either order.
 fn caveat(diagram: Diagram, a: Size, b: Size) -> Text {
   require a < diagram.events.size and b < diagram.events.size
-  claim result.is_empty()
-    != any receive: Size { hazards.is_hazard(diagram, min(a, b), max(a, b), receive) }
+  claim result.is_empty() != hazards.is_hazard(diagram, min(a, b), max(a, b))
 
   early = hazards.cause(diagram, min(a, b), max(a, b)) else return ""
   " unless {diagram.events[early].id} arrives early"

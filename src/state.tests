@@ -33,9 +33,11 @@ fn Model.links(self) -> Set<(Int, Int)> {
 }
 
 // Every pair in which the first must come before the second.
-fn Model.order(self) -> Set<(Int, Int)> {
+fn Model.order(self) -> Set<(Int, Int)> { @closure(@links()) }
+
+// Adds (a, c) wherever there's an (a, b) and a (b, c).
+fn Model.closure(self, take pairs: Set<(Int, Int)>) -> Set<(Int, Int)> {
   ids = @ids()
-  var pairs = @links()
   for middle in ids {
     for a in ids {
       if not pairs.has((a, middle)) { continue }
@@ -103,8 +105,9 @@ fn Model.trigger(self, id: Int) -> Int? {
   line.last_where(other => @send_of(other) is not none and not @is_above(id, other))
 }
 
-// If these two are a hazard, with `a` above `b`, returns the receive that could arrive early.
-fn Model.early_receive(self, order: Set<(Int, Int)>, a: Int, b: Int) -> Int? {
+// The simplest hazards, which need no `waits`. If `a` is above `b` on one line, and b's trigger
+// could get there first with every other message arriving as drawn, returns that trigger.
+fn Model.early_trigger(self, order: Set<(Int, Int)>, a: Int, b: Int) -> Int? {
   if not @is_above(a, b) or @contested(a, b).is_empty() { return none }
   receive = try @trigger(b)
   send = try @send_of(receive)
@@ -122,19 +125,57 @@ fn Model.early_receive(self, order: Set<(Int, Int)>, a: Int, b: Int) -> Int? {
   if is_queued { none } else { receive }
 }
 
-// Each hazard's IDs, with the upper one first, and its data.
-fn Model.hazards(self) -> List<(Int, Int, List<Text>)> {
-  order = @order()
-  var hazards = List<(Int, Int, List<Text>)>()
+// Every pair in which the second waits for the first. It applies the rules until they add no more.
+fn Model.waits(self) -> Set<(Int, Int)> {
+  var pairs = copy @arrows
   for line in @lines {
-    for a in line {
-      for b in line {
-        if @early_receive(order, a, b) is not none { hazards.push((a, b, @contested(a, b))) }
-      }
+    for at, id in line {
+      if at > 0 and @send_of(id) is none { pairs.add((line[at - 1], id)) }
+      if @held.has(id) { pairs.extend(line[..at].map(above => (above, id))) }
     }
   }
 
-  hazards
+  loop {
+    known = @closure(pairs)
+    pairs = known
+    for one in @arrows {
+      if not @in_order.has(@channel_of(one)) { continue }
+      for other in @arrows {
+        if known.has((other.0, one.0)) and @channel_of(other) == @channel_of(one) {
+          pairs.extend(@ids().filter(id => @trigger(id) == other.1).map(id => (id, one.1)))
+        }
+      }
+    }
+
+    if pairs == known { return pairs }
+  }
+}
+
+// Each hazard's IDs, with the upper one first, and its data.
+fn Model.hazards(self) -> List<(Int, Int, List<Text>)> {
+  pairs = @order().filter(((a, b)) => not @contested(a, b).is_empty())
+  if pairs.is_empty() { return [] }
+
+  waits = @waits()
+  pairs.filter(pair => not waits.has(pair)).map(((a, b)) => (a, b, @contested(a, b)))
+}
+
+// If these two are a hazard, with `a` first, returns the receive that could arrive early.
+fn Model.early_receive(self, by_row: [Int], a: Int, b: Int) -> Int? {
+  if @contested(a, b).is_empty() { return none }
+  (order, waits) = (@order(), @waits())
+  if not order.has((a, b)) or waits.has((a, b)) { return none }
+
+  early = by_row.last_where(id => {
+    (id == a or order.has((a, id)))
+      and (id == b or order.has((id, b)))
+      and not @held.has(id)
+      and not waits.has((a, id))
+      and @send_of(id) is some(send)
+      and not order.has((a, send))
+  }) else panic("a hazard has no cause")
+
+  early
 }
 
 fn Model.take_off_line(edit self, id: Int) {
@@ -541,7 +582,8 @@ fn expect_real_overtake(edited: Model, new_send: Int, reply: Str) {
     .any(pair => reply == "error overtake {pair.replace("send {new_send} ", "the new send ")}")
 }
 
-fn expect_right_reason(model: Model, a: Int, b: Int, reply: Str) {
+fn expect_right_reason(model: Model, edit state: State, a: Int, b: Int) {
+  reply = run(edit state, "why {a} {b}")
   order = model.order()
   chain = reply.strip_prefix("ok ordered ") else {
     expect not order.has((a, b)) and not order.has((b, a))
@@ -554,12 +596,22 @@ fn expect_right_reason(model: Model, a: Int, b: Int, reply: Str) {
     return
   }
 
-  early = model.early_receive(order, a, b) else model.early_receive(order, b, a)
+  by_row = ids_by_row(state)
+  early = model.early_receive(by_row, a, b) else model.early_receive(by_row, b, a)
   caveat = if early is some(receive) { " unless {receive} arrives early" } else { "" }
   expect chain.ends_with(caveat)
 
   ids = expect_real_chain(model, chain.trim_suffix(caveat))
   expect [ids[0], ids[ids.size - 1]].sorted() == [a, b].sorted()
+}
+
+// Whatever else is a hazard, the simplest ones are, and their cause is the lower event's trigger.
+fn expect_simplest_hazards(model: Model, edit state: State) {
+  order = model.order()
+  for (a, b) in order {
+    trigger = model.early_trigger(order, a, b) else continue
+    expect run(edit state, "why {a} {b}").ends_with(" unless {trigger} arrives early")
+  }
 }
 
 fn ids_by_row(state: State) -> List<Int> { state.diagram.events.map(event => Int(event.id)) }
@@ -637,13 +689,13 @@ test "random edits agree with the model" {
       expect_same_layout(model, run(edit state, "layout"))
       expect_same_picture(model, run(edit state, "picture"))
       if rng.choice(model.ids()) is some(a) and rng.choice(model.ids()) is some(b) and a != b {
-        expect_right_reason(model, a, b, run(edit state, "why {a} {b}"))
+        expect_right_reason(model, edit state, a, b)
       }
     }
 
     // A random pair seldom races, so ask about each pair that does.
     for (a, b, names) in model.races() {
-      expect_right_reason(model, a, b, run(edit state, "why {a} {b}"))
+      expect_right_reason(model, edit state, a, b)
       seen.increment("race on {names.join(" ")}")
     }
 
@@ -689,11 +741,16 @@ test "hazards and their cures agree with the model on three busy lines" {
     expect_same_layout(model, run(edit state, "layout"))
     for line in model.lines {
       if rng.choice(line) is some(a) and rng.choice(line) is some(b) and a != b {
-        expect_right_reason(model, a, b, run(edit state, "why {a} {b}"))
+        expect_right_reason(model, edit state, a, b)
       }
     }
 
+    expect_simplest_hazards(model, edit state)
     hazards = model.hazards()
+    for _ in 0..3 {
+      if rng.choice(hazards) is some((a, b, _)) { expect_right_reason(model, edit state, a, b) }
+    }
+
     without_hold = Model { ..model, held: Set() }.hazards()
     without_fifo = Model { ..model, in_order: Set() }.hazards()
     if without_hold != hazards { seen.increment("hold") }
