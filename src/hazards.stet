@@ -6,10 +6,8 @@ import ./diagram { Diagram }
 import ./event { is_arrow }
 import ./names { Name }
 import ./order
-import ./races { conflict_on }
+import ./races { conflict_on, is_top_down, Pair }
 import ./waits { waits_for }
-
-pub data Hazard { upper: Size, lower: Size }
 
 // ## The rules, as README.md puts them
 
@@ -36,22 +34,12 @@ pub spec fn could_be_early(diagram: Diagram, a: Size, b: Size, receive: Size) ->
     }
 }
 
-// The order is strict, so no pair is there twice.
-pub spec fn is_top_down(hazards: [Hazard]) -> Bool {
-  every later in 0..hazards.size {
-    every earlier in 0..later {
-      (a, b) = (hazards[earlier], hazards[later])
-      a.upper < b.upper or (a.upper == b.upper and a.lower < b.lower)
-    }
-  }
-}
-
 // ## Finding them
 
 // Returns each hazard once, from the top down.
-pub fn find(diagram: Diagram) -> List<Hazard> {
+pub fn find(diagram: Diagram) -> List<Pair> {
   // **Hazards.** A pair is flagged exactly when the rule says so.
-  claim every hazard: Hazard {
+  claim every hazard: Pair {
     result.has(hazard) == is_hazard(diagram, hazard.upper, hazard.lower)
   }
 
@@ -60,7 +48,7 @@ pub fn find(diagram: Diagram) -> List<Hazard> {
 
   events = diagram.events
   awaited = waits.by_row(diagram)
-  var hazards = List<Hazard>()
+  var hazards = List<Pair>()
   for upper, event in events {
     if event.access_count() == 0 { continue }
 
@@ -68,7 +56,7 @@ pub fn find(diagram: Diagram) -> List<Hazard> {
     for lower in upper + 1..events.size {
       if not followers.has(lower) or awaited[lower].has(upper) { continue }
       if not races.contested(event, events[lower]).is_empty() {
-        hazards.push(Hazard { upper, lower })
+        hazards.push(Pair { upper, lower })
       }
     }
   }
@@ -106,10 +94,10 @@ pub fn cause(diagram: Diagram, upper: Size, lower: Size) -> Size? {
 // ## What engineers rely on
 
 // **One warning.** A hazard's events are ordered as they're drawn, so they're never a race too.
-pub proof fn is_never_a_race(diagram: Diagram, hazard: Hazard) {
+pub proof fn is_never_a_race(diagram: Diagram, hazard: Pair) {
   require find(diagram).has(hazard)
   claim comes_before(diagram.events, hazard.upper, hazard.lower)
-  claim not races.find(diagram.events).has(races.Race { upper: hazard.upper, lower: hazard.lower })
+  claim not races.find(diagram.events).has(hazard)
 }
 
 // **No false comfort.** If two services send to a third, whose receives write the same data, and
@@ -128,5 +116,5 @@ pub proof fn two_writers_are_flagged(
   require first.receive < second.receive,
     every row in first.receive + 1..=second.receive { not diagram.events[row].is_held }
   require not comes_before(diagram.events, first.receive, second.send)
-  claim find(diagram).has(Hazard { upper: first.receive, lower: second.receive })
+  claim find(diagram).has(Pair { upper: first.receive, lower: second.receive })
 }

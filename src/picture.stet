@@ -3,8 +3,8 @@
 import ./channels
 import ./diagram { Diagram }
 import ./event { Event, is_arrow }
-import ./hazards { Hazard }
-import ./races { Race }
+import ./hazards
+import ./races { Pair }
 
 const min_spacing = 10  // between two services' lines
 const lane_margin = 3   // between a line and the nearest lane, with room for an arrowhead
@@ -176,7 +176,7 @@ fn caption(events: [Event], row: Size, is_racing: Bool, is_swapping: Bool) -> Te
   parts.join(" ")
 }
 
-fn race_list(events: [Event], found: [Race]) -> Text {
+fn race_list(events: [Event], found: [Pair]) -> Text {
   if found.is_empty() { return "no races\n" }
 
   var text = ""
@@ -189,7 +189,7 @@ fn race_list(events: [Event], found: [Race]) -> Text {
   text
 }
 
-fn hazard_list(events: [Event], swaps: [Hazard]) -> Text {
+fn hazard_list(events: [Event], swaps: [Pair]) -> Text {
   var text = ""
   for hazard in swaps {
     upper = events[hazard.upper]

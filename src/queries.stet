@@ -7,7 +7,7 @@ import ./hazards
 import ./names { Name, names_differ }
 import ./order
 import ./protocol { Command, Query }
-import ./races { conflict_on, is_race, Race }
+import ./races { conflict_on, is_race, Pair }
 import ./refusal { Refusal }
 
 pub fn answer(diagram: Diagram, query: Query) -> Text fails Refusal {
@@ -93,7 +93,7 @@ fn verdict(diagram: Diagram, a: Size, b: Size) -> Verdict {
 pub proof fn agrees_with_the_views(diagram: Diagram, a: Size, b: Size) {
   require a < diagram.events.size and b < diagram.events.size and a != b
   claim (verdict(diagram, a, b) is :race(_))
-    == races.find(diagram.events).has(Race { upper: min(a, b), lower: max(a, b) })
+    == races.find(diagram.events).has(Pair { upper: min(a, b), lower: max(a, b) })
 }
 
 fn help() -> Text {

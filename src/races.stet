@@ -5,7 +5,7 @@ import ./names { Name, names_differ }
 import ./order
 
 // The rows of two events, with the higher one first.
-pub data Race { upper: Size, lower: Size }
+pub data Pair { upper: Size, lower: Size }
 
 // These two restate SPEC.md's rule, and share nothing with the code below.
 pub spec fn conflict_on(a: Event, b: Event, name: Name) -> Bool {
@@ -24,7 +24,7 @@ pub spec fn is_race(events: [Event], a: Size, b: Size) -> Bool {
 }
 
 // Returns each race once, from the top down.
-pub fn find(events: [Event]) -> List<Race> {
+pub fn find(events: [Event]) -> List<Pair> {
   proved require arrows_point_down(events)
 
   // **Races.** Every pair that's flagged is a race, and every race is flagged.
@@ -36,14 +36,14 @@ pub fn find(events: [Event]) -> List<Race> {
   claim is_top_down(result)
   claim never panics
 
-  var races = List<Race>()
+  var races = List<Pair>()
   for upper, event in events {
     if event.access_count() == 0 { continue }
 
     followers = order.followers(events, upper)
     for lower in upper + 1..events.size {
       invariant every done in upper + 1..lower {
-        if is_race(events, upper, done) { races.has(Race { upper, lower: done }) }
+        if is_race(events, upper, done) { races.has(Pair { upper, lower: done }) }
       }
 
       invariant is_top_down(races) and every race in races { is_listed_before(race, upper, lower) }
@@ -51,7 +51,7 @@ pub fn find(events: [Event]) -> List<Race> {
       proof order.is_exact(followers, lower)
       proof chains.chains_go_down(events, lower, upper)
       if not followers.has(lower) and not contested(event, events[lower]).is_empty() {
-        races.push(Race { upper, lower })
+        races.push(Pair { upper, lower })
       }
     }
   }
@@ -65,23 +65,23 @@ pub proof fn is_flagged_or_explained(events: [Event], writer: Size, user: Size, 
   require arrows_point_down(events), writer < events.size, user < events.size, writer != user
   require events[writer].writes.has(name)
   require events[user].reads.has(name) or events[user].writes.has(name)
-  claim find(events).has(Race { upper: min(writer, user), lower: max(writer, user) })
+  claim find(events).has(Pair { upper: min(writer, user), lower: max(writer, user) })
     == (order.chain(events, min(writer, user), max(writer, user)) is none)
 
   chains.chains_go_down(events, max(writer, user), min(writer, user))
 }
 
 // It has every race whose upper event is above `end`.
-pub spec fn lists_all(events: [Event], races: [Race], end: Size) -> Bool {
+pub spec fn lists_all(events: [Event], races: [Pair], end: Size) -> Bool {
   every upper in 0..end {
     every lower in upper + 1..events.size {
-      if is_race(events, upper, lower) { races.has(Race { upper, lower }) }
+      if is_race(events, upper, lower) { races.has(Pair { upper, lower }) }
     }
   }
 }
 
 // The order is strict, so no pair is there twice.
-pub spec fn is_top_down(races: [Race]) -> Bool {
+pub spec fn is_top_down(races: [Pair]) -> Bool {
   every later in 0..races.size {
     every earlier in 0..later {
       is_listed_before(races[earlier], races[later].upper, races[later].lower)
@@ -89,7 +89,7 @@ pub spec fn is_top_down(races: [Race]) -> Bool {
   }
 }
 
-spec fn is_listed_before(race: Race, upper: Int, lower: Int) -> Bool {
+spec fn is_listed_before(race: Pair, upper: Int, lower: Int) -> Bool {
   race.upper < upper or (race.upper == upper and race.lower < lower)
 }
 
