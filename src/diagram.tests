@@ -1,4 +1,4 @@
-import ./helpers { drawn, rows, run }
+import ./helpers { drawn, four_services, rows, run }
 import ./state { State }
 
 test "a step goes at the bottom of a line, or next to another event" {
@@ -271,4 +271,41 @@ test "the service that's merged into keeps its place, so a merge can rename one"
   expect state.diagram.services.join(" ") == "a pay db"
   expect run(edit state, "merge a db") == "ok"
   expect state.diagram.services.join(" ") == "pay db"
+}
+
+// ## The warnings that a merge removes
+
+test "a merge says that a race went, when it changes a step's trigger" {
+  var state = four_services("arrow a db; arrow c b; step db; step b; write 5 x; write 6 x")
+  expect shown(edit state, "races") == "race 5 6 x"
+  expect run(edit state, "merge b db") == "ok unflagged 1: 5 6"
+  expect shown(edit state, "races") == ""
+}
+
+test "a merge says that a race went, when it gives a step a trigger" {
+  var state = four_services("arrow a db; step b timer; write 2 x; write 3 x")
+  expect run(edit state, "merge b db") == "ok unflagged 1: 2 3"
+  expect shown(edit state, "races") == ""
+}
+
+test "a merge says that a hazard went, when it puts a service's timers in order" {
+  var state = four_services("arrow b b; arrow before:2 b; write 2 x; write 4 x; fifo a b on")
+  expect shown(edit state, "races") == "hazard 2 4 x"
+  expect run(edit state, "merge a b") == "ok unflagged 1: 2 4"
+  expect shown(edit state, "races") == ""
+}
+
+test "a merge counts every unflagged pair, and lists the first ten" {
+  var state = four_services("step a; step a; step a; step b; step b; step b; step b")
+  for id in 1..=7 { expect run(edit state, "write {id} x") == "ok" }
+  expect run(edit state, "merge a b")
+    == "ok unflagged 12: 1 4, 1 5, 1 6, 1 7, 2 4, 2 5, 2 6, 2 7, 3 4, 3 5"
+  expect state.version == 19
+}
+
+test "unflagged pairs go by row, and not by ID, and one with several data counts once" {
+  var state = four_services(
+    "step a; step a; step b; move 2 before:1; move 1 a; read 1 x y; read 2 x; write 3 x y"
+  )
+  expect run(edit state, "merge a b") == "ok unflagged 2: 2 3, 3 1"
 }

@@ -1,4 +1,4 @@
-import ./helpers { drawn, run }
+import ./helpers { drawn, four_services, run }
 import ./state { State }
 
 fn diagram_of(edits: Str) -> State { drawn("service a; service b; service db; {edits}") }
@@ -124,10 +124,6 @@ test "hazards end the layout, by row, and each has all its data" {
 }
 
 // ## Swaps that involve more than one line
-
-fn four_services(edits: Str) -> State {
-  drawn("service a; service b; service c; service db; {edits}")
-}
 
 test "one slow message lets a whole call go first" {
   var state = four_services("arrow a db; arrow b db; arrow db c; arrow c db; write 2 x; write 8 x")

@@ -27,5 +27,9 @@ pub fn drawn(edits: Str) -> State {
   state
 }
 
+pub fn four_services(edits: Str) -> State {
+  drawn("service a; service b; service c; service db; {edits}")
+}
+
 // The events from the top row down, as in "1@web 2@cart".
 pub fn rows(state: State) -> Text { state.diagram.events.map(event => event.tag()).join(" ") }

@@ -291,6 +291,16 @@ test "a merge is one edit, which is mirrored and saved" {
   })
 }
 
+test "only a merge's author is told what it unflagged" {
+  with_server(() => {
+    join("ann")
+    _ = send("ann", "service a\nservice b\nstep a\nstep b\nwrite 1 x\nwrite 2 x")
+    expect send("bob", "join bob races").ends_with("\nrace 1 2 x\nend\n")
+    expect send("ann", "merge a b") == "ok unflagged 1: 1 2\n"
+    expect receive("bob") == "update races 7 ann: merge a b\nend\n"
+  })
+}
+
 test "a watcher sees a race appear and go, until it stops watching" {
   with_server(() => {
     for name in ["ann", "bob"] { join(name) }
