@@ -269,6 +269,7 @@ fn Model.merge(edit self, service: Text, into: Text, by_row: [Int]) -> Exchange 
     return Exchange { command, reply: "error itself name two different services" }
   }
 
+  was_flagged = @flagged(by_row)
   @lines[kept] = by_row.filter(id => @lines[gone].has(id) or @lines[kept].has(id))
   @services.remove(gone)
   @lines.remove(gone)
@@ -280,7 +281,23 @@ fn Model.merge(edit self, service: Text, into: Text, by_row: [Int]) -> Exchange 
     if @in_order.swap_remove((other, service)) { @in_order.add((other, into)) }
   }
 
-  Exchange { command }
+  is_flagged = @flagged(by_row)
+  lost = was_flagged.filter(pair => not is_flagged.has(pair)).map(((a, b)) => "{a} {b}")
+  if lost.is_empty() { return Exchange { command } }
+  Exchange { command, reply: "ok unflagged {lost.size}: {lost.first_items(10).join(", ")}" }
+}
+
+// Each pair that's a race or a hazard, as it's drawn from the top down.
+fn Model.flagged(self, by_row: [Int]) -> List<(Int, Int)> {
+  warned = Set.of((@races() + @hazards()).flat_map(((a, b, _)) => [(a, b), (b, a)]))
+  var pairs = List<(Int, Int)>()
+  for row, a in by_row {
+    for b in by_row[row + 1..] {
+      if warned.has((a, b)) { pairs.push((a, b)) }
+    }
+  }
+
+  pairs
 }
 
 fn Model.send_of(self, id: Int) -> Int? {
@@ -714,6 +731,13 @@ test "random edits agree with the model" {
   expect kinds_to_reach.filter(kind => (seen.get(kind) else 0) < 20) == []
 }
 
+fn write_everywhere(edit model: Model, edit state: State) {
+  for id in model.ids() {
+    model.writes.add((id, "x"))
+    expect run(edit state, "write {id} x") == "ok"
+  }
+}
+
 // Among edits of every kind, few pairs get as far as the cures. Here every event writes one name.
 test "hazards and their cures agree with the model on three busy lines" {
   var seen = Map<Text, Int>()
@@ -733,11 +757,7 @@ test "hazards and their cures agree with the model on three busy lines" {
       expect model.overtakes() == []
     }
 
-    for id in model.ids() {
-      model.writes.add((id, "x"))
-      expect run(edit state, "write {id} x") == "ok"
-    }
-
+    write_everywhere(edit model, edit state)
     expect_same_layout(model, run(edit state, "layout"))
     for line in model.lines {
       if rng.choice(line) is some(a) and rng.choice(line) is some(b) and a != b {
@@ -781,17 +801,30 @@ test "merges agree with the model on four busy lines, and keep every row and eve
       if run(edit state, exchange.command).starts_with("ok") { model = edited }
     }
 
-    for service in model.services {
-      for into in model.services {
-        seen.increment(expect_right_merge(model, state, service, into))
+    expect_right_merges(model, state, edit seen)
+    write_everywhere(edit model, edit state)
+    expect_right_merges(model, state, edit seen)
+  }
+
+  kinds = ["merge ok", "merge overtake", "few unflagged", "many unflagged"]
+  expect kinds.filter(kind => (seen.get(kind) else 0) < 200) == []
+}
+
+fn expect_right_merges(model: Model, state: State, edit seen: Map<Text, Int>) {
+  for service in model.services {
+    for into in model.services {
+      reply = expect_right_merge(model, state, service, into)
+      seen.increment(kind_of("merge", reply))
+      if reply.strip_prefix("ok unflagged ") is some(rest) {
+        seen.increment(
+          if number(rest.cut(':').0) > 10 { "many unflagged" } else { "few unflagged" }
+        )
       }
     }
   }
-
-  expect ["merge ok", "merge overtake"].filter(kind => (seen.get(kind) else 0) < 100) == []
 }
 
-// Returns the kind of reply that it got.
+// Returns the reply that it got.
 fn expect_right_merge(model: Model, before: State, service: Text, into: Text) -> Text {
   var merged = copy model, state = copy before
   exchange = merged.merge(service, into, ids_by_row(before))
@@ -807,5 +840,5 @@ fn expect_right_merge(model: Model, before: State, service: Text, into: Text) ->
     expect state == before
   }
 
-  kind_of(exchange.command, reply)
+  reply
 }
