@@ -1,8 +1,5 @@
 # Notes
 
-## Open questions
-- **Should a merge be refused if it would make an overtake?** It is, with `error overtake`. A merge keeps every row, and a merged channel is in order if any of its parts was, so messages that cross can end up on a channel that's in order. Try `arrow a db; arrow b before:2; fifo a db on; merge a b`. The ticket names no such refusal, but accepting it would break rule 9. The other choices are to move rows or to turn that `fifo` off, and the ticket rules out both.
-
 ## Rules that must always hold
 1. No combination of accepted edits makes an event come before itself.
 2. A race is flagged exactly when two unordered events touch the same data and at least one writes.
@@ -22,6 +19,7 @@
 11. A merge adds and loses no event, and changes no event's ID, row, label, reads, writes or hold.
 12. If one event came before another, it still does after a merge, so a merge never makes a new race.
 13. If two events touch the same data and at least one writes it, exactly one of these is true: they're flagged as a race, they're flagged as a hazard, or one waits for the other.
+14. A merge never removes a pair's warning without counting it in its reply.
 
 ## Other rules
 - A server has one diagram, and there's no undo.
@@ -30,7 +28,8 @@
 - A message's channel goes by the lines that its ends are on now, so moving an end to another line changes its channel.
 - `error overtake` names one pair of sends, even if more would cross. A refused arrow gets no IDs, so its send is called "the new send".
 - `merge SERVICE INTO` is one edit. It puts SERVICE's events on INTO's line and removes SERVICE. Its channels carry over with INTO at either end, and one that several become is in order if any of them was.
-- A merge's `error overtake` names the channel as it would be after the merge. If both its services are unknown, `error missing` names the first.
+- A merge that would make an overtake is refused, and its `error overtake` names the channel as it would be after the merge. If both its services are unknown, `error missing` names the first.
+- Unflagged pairs aren't saved. If a merge is kept but its author gets `error unsure` or no reply, nobody is told of them.
 - `hold ID off` is refused for a step or a send, just as `on` is.
 - Channels are listed in ASCII order, so `-`, `.`, digits and `_` come before letters.
 - Replies to lines that arrive together are sent together, so a crash during a paste can leave many edits saved but unconfirmed.

@@ -104,9 +104,12 @@ The rule has these limits:
 ## Merging and renaming
 `merge SERVICE INTO` makes two services one, in a single edit. All of SERVICE's events go on INTO's line, and SERVICE is removed, so its name is free again.
 - Every event keeps its row, so the lines interleave just as they're drawn. A message between the two becomes one from INTO to itself.
-- `fifo` settings carry over, with INTO in place of SERVICE at either end. Where several channels become one, it's in order if any of them was.
-- A merge never makes a new race, but it can make a hazard.
+- A merge can change an event's trigger, since a receive from the other line may now be the nearest above it.
+- `fifo` settings carry over, with INTO in place of SERVICE at either end. Where several channels become one, it's in order if any of them was. So a `fifo` between the two services puts the merged service's timers in order too.
+- A merge never makes a new race, but it can make a hazard, and it can remove either.
 - If it would leave messages crossing on a channel that's in order, it gets `error overtake` and changes nothing. Uncross them, or turn off each `fifo` that would carry over to that channel, and merge again.
+
+A pair is *unflagged* if it was a race or a hazard just before the merge, and is neither just after it. With no such pair, the reply is `ok`. Otherwise it's one line, such as `ok unflagged 2: 5 6, 5 9`, which gives the number of pairs, and then the first ten at most. Each has its higher event first, and they're sorted by that event's row, and then the other's. Watchers get just the usual update. **Check each of these pairs,** since the real events may still be able to swap.
 
 To rename a service, send `service NEW before OLD`, and then `merge OLD NEW`. That needs room for one more service. Here pay becomes payments:
 
@@ -124,7 +127,7 @@ The first line is `join NAME [picture|layout|races|off]`. After that, each line 
 |-|-|
 | `service NAME [before SERVICE]` | Adds a service's line |
 | `drop SERVICE` | Removes a service that has no events |
-| `merge SERVICE INTO` | Puts all of SERVICE's events on INTO's line, and removes SERVICE |
+| `merge SERVICE INTO` | Puts all of SERVICE's events on INTO's line, and removes SERVICE. If N pairs lose their warning, it replies `ok unflagged N: ID ID, ...` with the first ten |
 | `step PLACE [LABEL]` | Adds a step, and replies `ok ID` |
 | `arrow PLACE PLACE [LABEL]` | Adds a message, and replies `ok SEND RECEIVE` with the IDs of its ends |
 | `move ID PLACE` | Moves an event along its line, or to another |
@@ -189,7 +192,7 @@ Merges:
 
 ### Only tested
 The proofs start at a command that has been parsed. Apart from the first words of `why`'s reply, they stop before an answer is turned into text, and they don't cover connections or the disk. So a valid edit can still get `error unsaved` or `error unsure`.
-- Reading commands, passing them to the proved code, choosing any error other than `cycle` or `overtake`, and writing out IDs, chains, races, hazards, the end of `why`'s reply, the sends in `error overtake`, and views. 12,000 random edits of every kind are compared with a slow model, including ones that name what has been removed. So are the hazards in 160 diagrams that are crowded with cures, and every merge of two lines in 60 more.
+- Reading commands, passing them to the proved code, choosing any error other than `cycle` or `overtake`, and writing out IDs, chains, races, hazards, the end of `why`'s reply, the sends in `error overtake`, and views. 12,000 random edits of every kind are compared with a slow model, including ones that name what has been removed. So are the hazards in 160 diagrams that are crowded with cures, and every merge of two lines in 80 more.
 - Drawing the picture. A test follows each arrow's strokes from its send to its receive, in all of the model's pictures, for any three arrows among three services, and in tangles of sixty.
 - Which rows events on different lines get, beyond arrows pointing down. The random edits check that only a receive, and what has to follow it, is lowered past other events.
 - Watchers end up with the same diagram, and never go back to an older one, even when five edit at once. Nobody sees an edit before it's saved.
@@ -210,6 +213,7 @@ The proofs start at a command that has been parsed. Apart from the first words o
 | edits, edit_lemmas | What each edit should do and when it's valid, for the claims |
 | order, rows, races | Finding chains, assigning rows and finding races |
 | channels, waits, hazards | Finding overtakes, what each event waits for, and hazards |
+| warnings | Finding the races and hazards that a merge removes |
 | protocol, refusal, queries | Commands and replies |
 | views, picture, mirror | Showing the diagram, once for all clients |
 | state, talk, main | What's saved, one connection, and starting up |

@@ -15,7 +15,7 @@ pub data Join { name: Name, view: View? }
 pub table Command | usage: Str                       | purpose: Str {
   service         | "service NAME [before SERVICE]"  | "add a service's line"
   drop            | "drop SERVICE"                   | "remove a service that has no events"
-  merge           | "merge SERVICE INTO"             | "put SERVICE's events on INTO's line, and remove SERVICE"
+  merge           | "merge SERVICE INTO"             | "put SERVICE's events on INTO's line, and remove SERVICE. If N pairs lose their race or hazard warning, it replies: ok unflagged N: ID ID, ... (the first ten)"
   step            | "step PLACE [LABEL]"             | "add a step at SERVICE (its bottom), before:ID or after:ID"
   arrow           | "arrow PLACE PLACE [LABEL]"      | "add a message from one place to another"
   move            | "move ID PLACE"                  | "move an event"

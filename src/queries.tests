@@ -22,3 +22,5 @@ test "help lists the cures" {
 }
 
 test "help lists merge" { expect help().contains("\nmerge SERVICE INTO  ") }
+
+test "help explains a merge's reply" { expect help().contains("ok unflagged N: ID ID, ...") }

@@ -5,6 +5,9 @@ import ./diagram { Diagram, Edit }
 import ./edits
 import ./event { EventId }
 import ./refusal { Refusal }
+import ./warnings
+
+const max_listed_pairs = 10
 
 // The diagram is saved whole, since its rules are about the whole of it. Its quotas keep it small.
 pub type State {
@@ -31,8 +34,21 @@ pub fn State.apply(edit self, change: Edit, description: Str) -> Text fails Refu
     any ids: List<EventId> { edits.is_done(old @diagram, @diagram, change, ids) }
   }
 
+  before_merge: Diagram? = if change is :merge(_, _) { @diagram } else { none }
   new_ids = @diagram.apply(change)
   @version += 1
   @last_edit = description
+  if before_merge is some(before) { return merge_reply(before, @diagram) }
   "ok{new_ids.map(id => " {id}").join("")}\n"
+}
+
+fn merge_reply(before: Diagram, after: Diagram) -> Text {
+  proved require warnings.touch_alike(before, after)
+
+  pairs = warnings.unflagged(before, after)
+  if pairs.is_empty() { return "ok\n" }
+
+  listed = pairs.first_items(max_listed_pairs)
+    .map(pair => "{after.events[pair.upper].id} {after.events[pair.lower].id}")
+  "ok unflagged {pairs.size}: {listed.join(", ")}\n"
 }

@@ -786,7 +786,7 @@ test "hazards and their cures agree with the model on three busy lines" {
 // Among edits of every kind, few merges meet crossing messages. Here each pair of lines is tried.
 test "merges agree with the model on four busy lines, and keep every row and every order" {
   var seen = Map<Text, Int>()
-  for seed in 0..60 {
+  for seed in 0..80 {
     var rng = random.new(seed), model = Model {}
     var state = drawn("service a; service b; service c; service d")
     for _ in 0..40 {
