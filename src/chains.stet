@@ -54,6 +54,26 @@ pub proof fn one_more_link(events: [Event], a: Size, b: Size, c: Size) {
   }
 }
 
+pub proof fn last_link(events: [Event], a: Size, c: Size) {
+  require comes_before(events, a, c)
+  claim any b in 0..events.size {
+    is_link(events, b, c) and (a == b or comes_before(events, a, b))
+  }
+
+  prove every chain: Chain {
+    if is_chain(events, chain.rows, a, c) and chain.rows.size > 2 {
+      comes_before(events, a, chain.rows[chain.rows.size - 2])
+    }
+  } by {
+    chain_orders(
+      events,
+      Chain { rows: chain.rows[..chain.rows.size - 1] },
+      a,
+      chain.rows[chain.rows.size - 2],
+    )
+  }
+}
+
 pub proof fn chains_go_down(events: [Event], a: Int, b: Int) {
   require arrows_point_down(events)
   claim if comes_before(events, a, b) { a < b }

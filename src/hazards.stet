@@ -1,13 +1,13 @@
 // Finds the pairs of events that are ordered as they're drawn, but could swap if a message arrived
 // early. Events are named by their rows.
-import ./chains { comes_before }
+import ./chains { comes_before, is_link }
 import ./channels { is_message, Message }
 import ./diagram { Diagram }
 import ./event { is_arrow }
 import ./names { Name }
 import ./order
 import ./races { conflict_on, is_top_down, Pair }
-import ./waits { waits_for }
+import ./waits { is_trigger, waits_directly, waits_for }
 
 // ## The rules, as README.md puts them
 
@@ -48,12 +48,31 @@ pub fn find(diagram: Diagram) -> List<Pair> {
 
   events = diagram.events
   awaited = waits.by_row(diagram)
+  prove every pair: Pair {
+    if is_hazard(diagram, pair.upper, pair.lower) { pair.upper < pair.lower }
+  } by {
+    chains.chains_go_down(events, pair.upper, pair.lower)
+  }
+
   var hazards = List<Pair>()
   for upper, event in events {
+    invariant every pair: Pair {
+      hazards.has(pair) == (pair.upper < upper and is_hazard(diagram, pair.upper, pair.lower))
+    }
+
     if event.access_count() == 0 { continue }
 
     followers = order.followers(events, upper)
     for lower in upper + 1..events.size {
+      invariant every pair: Pair {
+        hazards.has(pair)
+          == (races.is_listed_before(pair, upper, lower)
+            and is_hazard(diagram, pair.upper, pair.lower))
+      }
+
+      invariant is_top_down(hazards)
+
+      proof order.is_exact(followers, lower)
       if not followers.has(lower) or awaited[lower].has(upper) { continue }
       if not races.contested(event, events[lower]).is_empty() {
         hazards.push(Pair { upper, lower })
@@ -77,17 +96,28 @@ pub fn cause(diagram: Diagram, upper: Size, lower: Size) -> Size? {
 
   events = diagram.events
   if races.contested(events[upper], events[lower]).is_empty() { return none }
-  awaited = waits.by_row(diagram)
-  if awaited[lower].has(upper) { return none }
 
   followers = order.followers(events, upper)
+  awaited = waits.by_row(diagram)
+  proof order.is_exact(followers, lower)
+  if not followers.has(lower) or awaited[lower].has(upper) { return none }
+
+  prove every below in lower + 1..events.size { not comes_before(events, below, lower) } by {
+    chains.chains_go_down(events, below, lower)
+  }
+
   for row in reverse upper + 1..lower + 1 {
+    invariant every done in row..lower + 1 { not could_be_early(diagram, upper, lower, done) }
+
+    proof order.is_exact(followers, row)
     if not followers.has(row) or events[row].is_held or awaited[row].has(upper) { continue }
     message = channels.received_at(events, row) else continue
+    proof order.is_exact(followers, message.send)
     if followers.has(message.send) { continue }
     if row == lower or order.chain(events, row, lower) is not none { return row }
   }
 
+  proof has_a_cause(diagram, upper, lower)
   none
 }
 
@@ -98,6 +128,26 @@ pub proof fn is_never_a_race(diagram: Diagram, hazard: Pair) {
   require find(diagram).has(hazard)
   claim comes_before(diagram.events, hazard.upper, hazard.lower)
   claim not races.find(diagram.events).has(hazard)
+}
+
+// **No gaps.** If one event writes what another uses, exactly one of these is true: they're flagged
+// as a race, they're flagged as a hazard, or one waits for the other.
+pub proof fn is_flagged_or_waits(diagram: Diagram, writer: Size, user: Size, name: Name) {
+  require writer < diagram.events.size, user < diagram.events.size, writer != user
+  require diagram.events[writer].writes.has(name)
+  require diagram.events[user].reads.has(name) or diagram.events[user].writes.has(name)
+  claim is_exactly_one(
+    races.find(diagram.events).has(Pair { upper: min(writer, user), lower: max(writer, user) }),
+    find(diagram).has(Pair { upper: min(writer, user), lower: max(writer, user) }),
+    waits_for(diagram, writer, user) or waits_for(diagram, user, writer),
+  )
+
+  waits.is_along_a_chain(diagram, max(writer, user), min(writer, user))
+  chains.chains_go_down(diagram.events, max(writer, user), min(writer, user))
+}
+
+spec fn is_exactly_one(a: Bool, b: Bool, c: Bool) -> Bool {
+  if a { not b and not c } else { b != c }
 }
 
 // **No false comfort.** If two services send to a third, whose receives write the same data, and
@@ -117,4 +167,97 @@ pub proof fn two_writers_are_flagged(
     every row in first.receive + 1..=second.receive { not diagram.events[row].is_held }
   require not comes_before(diagram.events, first.receive, second.send)
   claim find(diagram).has(Pair { upper: first.receive, lower: second.receive })
+
+  chains.one_more_link(diagram.events, first.receive, first.receive, second.receive)
+  never_waits(diagram, first, second, second, second.receive)
+}
+
+// ## Lemmas
+
+// Going back from b through what it waits for, while that still comes after a, ends at such a
+// receive.
+proof fn has_a_cause(diagram: Diagram, a: Size, b: Size) {
+  require b < diagram.events.size
+  decreases b
+  claim if comes_before(diagram.events, a, b) and not waits_for(diagram, b, a) {
+    any receive in a + 1..b + 1 { could_be_early(diagram, a, b, receive) }
+  }
+
+  events = diagram.events
+  if not comes_before(events, a, b) or waits_for(diagram, b, a) { return }
+  chains.chains_go_down(events, a, b)
+  if range_list(0, b)
+        .find_where(row => waits_directly(diagram, b, row) and comes_before(events, a, row))
+      is some(middle) {
+    chains.chains_go_down(events, a, middle)
+    has_a_cause(diagram, a, middle)
+    prove every receive in a + 1..b {
+      if could_be_early(diagram, a, middle, receive) { could_be_early(diagram, a, b, receive) }
+    } by {
+      chains.one_more_link(events, receive, middle, b)
+    }
+  } else {
+    chains.last_link(events, a, b)
+    prove every row in 0..b {
+      not (waits_directly(diagram, b, row) and comes_before(events, a, row))
+    }
+
+    prove not waits_directly(diagram, b, a)
+    if events[b].kind is not :receive
+        and events[..b].find_last_where(event => event.service == events[b].service)
+          is some(above) {
+      prove waits_directly(diagram, b, above)
+      prove every last in 0..above {
+        if is_link(events, last, b) and (last == a or comes_before(events, a, last)) {
+          comes_before(events, a, above)
+        }
+      } by {
+        chains.one_more_link(events, a, last, above)
+      }
+    }
+
+    prove events[b].kind is :receive
+    prove could_be_early(diagram, a, b, b)
+  }
+}
+
+// Nothing that's triggered on the second message's channel, down to its receive, waits for the
+// first.
+proof fn never_waits(
+  diagram: Diagram,
+  first: Message,
+  second: Message,
+  trigger: Message,
+  row: Size,
+) {
+  require is_message(diagram.events, first.send, first.receive, first.channel)
+  require is_message(diagram.events, second.send, second.receive, second.channel)
+  require first.channel.from != second.channel.from, first.channel.to == second.channel.to
+  require every below in first.receive + 1..=second.receive { not diagram.events[below].is_held }
+  require not comes_before(diagram.events, first.receive, second.send)
+  require is_message(diagram.events, trigger.send, trigger.receive, second.channel)
+  require is_trigger(diagram.events, trigger.receive, row),
+    trigger.send <= second.send,
+    row <= second.receive
+  decreases row
+  claim row != first.receive and not waits_for(diagram, row, first.receive)
+
+  events = diagram.events
+  waits.is_along_a_chain(diagram, trigger.send, first.receive)
+  if trigger.send < second.send and comes_before(events, first.receive, trigger.send) {
+    chains.one_more_link(events, first.receive, trigger.send, second.send)
+  }
+
+  prove every above in 0..row {
+    every receive in 0..events.size {
+      every send in 0..trigger.send + 1 {
+        if is_trigger(events, receive, above)
+            and is_message(events, send, receive, second.channel) {
+          above != first.receive and not waits_for(diagram, above, first.receive)
+        }
+      }
+    }
+  } by {
+    never_waits(diagram, first, second, Message { send, receive, channel: second.channel }, above)
+  }
 }

@@ -81,21 +81,22 @@ pub spec fn lists_all(events: [Event], races: [Pair], end: Size) -> Bool {
 }
 
 // The order is strict, so no pair is there twice.
-pub spec fn is_top_down(races: [Pair]) -> Bool {
-  every later in 0..races.size {
+pub spec fn is_top_down(pairs: [Pair]) -> Bool {
+  every later in 0..pairs.size {
     every earlier in 0..later {
-      is_listed_before(races[earlier], races[later].upper, races[later].lower)
+      is_listed_before(pairs[earlier], pairs[later].upper, pairs[later].lower)
     }
   }
 }
 
-spec fn is_listed_before(race: Pair, upper: Int, lower: Int) -> Bool {
-  race.upper < upper or (race.upper == upper and race.lower < lower)
+pub spec fn is_listed_before(pair: Pair, upper: Int, lower: Int) -> Bool {
+  pair.upper < upper or (pair.upper == upper and pair.lower < lower)
 }
 
 // The data that both events touch and at least one writes.
 pub fn contested(a: Event, b: Event) -> List<Name> {
   claim every name: Name { result.has(name) == conflict_on(a, b, name) }
+  claim result.is_empty() != any name: Name { conflict_on(a, b, name) }
   claim if marks_differ(a) { names_differ(result) }
 
   a.writes.filter(name => b.touches(name))
