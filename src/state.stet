@@ -34,6 +34,11 @@ pub fn State.apply(edit self, change: Edit, description: Str) -> Text fails Refu
     any ids: List<EventId> { edits.is_done(old @diagram, @diagram, change, ids) }
   }
 
+  // **No silent merges.** A merge's reply counts every pair that lost its warning.
+  claim if succeeds and change is :merge(_, _) {
+    has_count(result, warnings.unflagged(old @diagram, @diagram).size)
+  }
+
   before_merge: Diagram? = if change is :merge(_, _) { @diagram } else { none }
   new_ids = @diagram.apply(change)
   @version += 1
@@ -42,8 +47,13 @@ pub fn State.apply(edit self, change: Edit, description: Str) -> Text fails Refu
   "ok{new_ids.map(id => " {id}").join("")}\n"
 }
 
+spec fn has_count(reply: Str, count: Size) -> Bool {
+  if count == 0 { reply == "ok\n" } else { reply.starts_with("ok unflagged {count}: ") }
+}
+
 fn merge_reply(before: Diagram, after: Diagram) -> Text {
   proved require warnings.touch_alike(before, after)
+  claim has_count(result, warnings.unflagged(before, after).size)
 
   pairs = warnings.unflagged(before, after)
   if pairs.is_empty() { return "ok\n" }
