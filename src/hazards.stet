@@ -56,10 +56,6 @@ pub fn find(diagram: Diagram) -> List<Pair> {
 
   var hazards = List<Pair>()
   for upper, event in events {
-    invariant every pair: Pair {
-      hazards.has(pair) == (pair.upper < upper and is_hazard(diagram, pair.upper, pair.lower))
-    }
-
     if event.access_count() == 0 { continue }
 
     followers = order.followers(events, upper)
@@ -174,8 +170,7 @@ pub proof fn two_writers_are_flagged(
 
 // ## Lemmas
 
-// Going back from b through what it waits for, while that still comes after a, ends at such a
-// receive.
+// To find a cause, go back from b through what it waits for, so long as that still comes after a.
 proof fn has_a_cause(diagram: Diagram, a: Size, b: Size) {
   require b < diagram.events.size
   decreases b
@@ -186,10 +181,9 @@ proof fn has_a_cause(diagram: Diagram, a: Size, b: Size) {
   events = diagram.events
   if not comes_before(events, a, b) or waits_for(diagram, b, a) { return }
   chains.chains_go_down(events, a, b)
-  if range_list(0, b)
-        .find_where(row => waits_directly(diagram, b, row) and comes_before(events, a, row))
-      is some(middle) {
-    chains.chains_go_down(events, a, middle)
+  rows = range_list(0, b)
+  found = rows.find_where(row => waits_directly(diagram, b, row) and comes_before(events, a, row))
+  if found is some(middle) {
     has_a_cause(diagram, a, middle)
     prove every receive in a + 1..b {
       if could_be_early(diagram, a, middle, receive) { could_be_early(diagram, a, b, receive) }
@@ -197,28 +191,33 @@ proof fn has_a_cause(diagram: Diagram, a: Size, b: Size) {
       chains.one_more_link(events, receive, middle, b)
     }
   } else {
-    chains.last_link(events, a, b)
-    prove every row in 0..b {
-      not (waits_directly(diagram, b, row) and comes_before(events, a, row))
-    }
-
-    prove not waits_directly(diagram, b, a)
-    if events[b].kind is not :receive
-        and events[..b].find_last_where(event => event.service == events[b].service)
-          is some(above) {
-      prove waits_directly(diagram, b, above)
-      prove every last in 0..above {
-        if is_link(events, last, b) and (last == a or comes_before(events, a, last)) {
-          comes_before(events, a, above)
-        }
-      } by {
-        chains.one_more_link(events, a, last, above)
-      }
-    }
-
-    prove events[b].kind is :receive
-    prove could_be_early(diagram, a, b, b)
+    is_its_own_cause(diagram, a, b)
   }
+}
+
+proof fn is_its_own_cause(diagram: Diagram, a: Size, b: Size) {
+  require a < b < diagram.events.size
+  require comes_before(diagram.events, a, b), not waits_for(diagram, b, a)
+  require every row in 0..b {
+    not (waits_directly(diagram, b, row) and comes_before(diagram.events, a, row))
+  }
+
+  claim could_be_early(diagram, a, b, b)
+
+  events = diagram.events
+  chains.last_link(events, a, b)
+  prove not waits_directly(diagram, b, a)
+  if events[..b].find_last_where(event => event.service == events[b].service) is some(above) {
+    prove every last in 0..above {
+      if is_link(events, last, above) and (last == a or comes_before(events, a, last)) {
+        comes_before(events, a, above)
+      }
+    } by {
+      chains.one_more_link(events, a, last, above)
+    }
+  }
+
+  prove events[b].kind is :receive  // A step or a send would wait for the event just above it.
 }
 
 // Nothing that's triggered on the second message's channel, down to its receive, waits for the

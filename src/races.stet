@@ -42,6 +42,7 @@ pub fn find(events: [Event]) -> List<Pair> {
 
     followers = order.followers(events, upper)
     for lower in upper + 1..events.size {
+      // Without these two, the proof needs the longer search.
       invariant every done in upper + 1..lower {
         if is_race(events, upper, done) { races.has(Pair { upper, lower: done }) }
       }

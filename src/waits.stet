@@ -71,8 +71,6 @@ pub fn by_row(diagram: Diagram) -> List<BitSet> {
   triggers = List.filled_by(diagram.events.size, row => trigger_of(diagram, row))
   var awaited = List<BitSet>()
   for row in 0..diagram.events.size {
-    invariant awaited.size == row and are_awaited(diagram, awaited)
-
     direct = directly_awaited(diagram, triggers, awaited, row)
     var rows = BitSet.new()
     for at, above in direct {
@@ -200,9 +198,6 @@ pub proof fn covers_channels(diagram: Diagram, one: Message, other: Message, row
   require waits_for(diagram, one.send, other.send), is_trigger(diagram.events, other.receive, row)
   claim waits_for(diagram, one.receive, row)
 
-  prove not channels.is_overtaken(diagram.events, other.send, other.receive)
-  prove other.receive < one.receive
-  prove row < one.receive
-  prove is_queued_behind(diagram, one.receive, other.receive)
+  prove row < one.receive  // Otherwise one message would have overtaken the other.
   prove waits_directly(diagram, one.receive, row)
 }

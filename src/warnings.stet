@@ -30,14 +30,9 @@ pub fn unflagged(before: Diagram, after: Diagram) -> List<Pair> {
 
   claim is_top_down(result)
 
-  // Two events that contest some data are flagged unless one waits for the other.
   (was_awaited, is_awaited) = (waits.by_row(before), waits.by_row(after))
   var pairs = List<Pair>()
   for upper, event in before.events {
-    invariant every pair: Pair {
-      pairs.has(pair) == (pair.upper < upper and is_unflagged(before, after, pair))
-    }
-
     for lower in upper + 1..before.events.size {
       invariant every pair: Pair {
         pairs.has(pair)
@@ -46,6 +41,7 @@ pub fn unflagged(before: Diagram, after: Diagram) -> List<Pair> {
 
       invariant is_top_down(pairs)
 
+      // In both diagrams, two events that contest some data are flagged unless one waits.
       proof is_flagged_unless_it_waits(before, Pair { upper, lower })
       proof is_flagged_unless_it_waits(after, Pair { upper, lower })
       if was_awaited[lower].has(upper) or not is_awaited[lower].has(upper) { continue }
