@@ -99,7 +99,30 @@ For a hazard, `why` ends `unless ID arrives early`. Of the receives on any chain
 The rule has these limits:
 - It errs toward warning. An unheld reply doesn't wait for the caller's steps after its request, even if your service would always finish them first. If it would, hold the reply.
 - It knows only what's drawn, so it doesn't allow for a message that's lost or delivered twice.
-- A step or a send is taken to follow whatever is just above it. So a timer has to be drawn as a service's message to itself.
+- A step or a send is taken to follow whatever is just above it. So a timer that's drawn as a step can't be seen to fire early.
+
+### Timers
+Draw a timer as a service's message to itself. **Its send goes where the timer is set, and its receive where it fires.** Here, on a new diagram with the services a and db, db sets a timer and then waits for a's message. `arrow db db` puts both ends at the bottom, as if the timer were set after 2, so the hazard shows only once the send is moved up:
+
+```
+> arrow a db
+ok 1 2
+> arrow db db timer
+ok 3 4
+> write 2 x
+ok
+> write 4 x
+ok
+> races
+races 6
+end
+> move 3 before:2
+ok
+> races
+races 7
+hazard 2 4 x
+end
+```
 
 ## Merging and renaming
 `merge SERVICE INTO` makes two services one, in a single edit. All of SERVICE's events go on INTO's line, and SERVICE is removed, so its name is free again.

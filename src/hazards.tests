@@ -114,6 +114,12 @@ test "a timer can beat what follows its send, but not the send or what's above i
   expect flagged(edit state) == "hazard 4 3 x"
 }
 
+test "a timer is a hazard only with what comes after it's set" {
+  var state = four_services("arrow a db; arrow db db timer; write 2 x; write 4 x")
+  expect flagged(edit state) == ""
+  expect flagged_after(edit state, "move 3 before:2") == "hazard 2 4 x"
+}
+
 test "hazards end the layout, by row, and each has all its data" {
   var state = diagram_of(
     "arrow a db; arrow b before:2; step before:4; read 5 y z; write 5 x; write 4 y x; read 2 x z; "
