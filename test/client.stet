@@ -25,3 +25,11 @@ pub fn ask(client: net.Conn, line: Str, ending: Str = "\n") -> Text {
 pub fn expect_ok(client: net.Conn, line: Str) {
   if not ask(client, line).starts_with("ok") { panic("a request was refused") }
 }
+
+// A view takes under a tenth of a second, so this leaves room for a slow or busy machine.
+pub fn prompt_view(editor: net.Conn, view: Str) -> Text {
+  start = Clock.monotonic()
+  text = ask(editor, view, "\nend\n")
+  if Clock.monotonic() - start > 3s { panic("a view was slow") }
+  text
+}

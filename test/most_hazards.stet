@@ -3,7 +3,7 @@
 import exec
 import net
 import settings
-import ./client { ask, expect_ok, start_server }
+import ./client { ask, expect_ok, prompt_view, start_server }
 
 const arrows = 500
 const senders = 31
@@ -34,18 +34,31 @@ fn expected_hazards() -> Int {
   count
 }
 
-// A view takes under a tenth of a second, so this leaves room for a slow or busy machine.
-fn prompt_view(editor: net.Conn, view: Str) -> Text {
-  start = Clock.monotonic()
-  text = ask(editor, view, "\nend\n")
-  if Clock.monotonic() - start > 3s { panic("a view was slow") }
-  text
+fn hazard_lines(editor: net.Conn) -> Set<Text> {
+  view = prompt_view(editor, "races")
+  var lines = Set<Text>()
+  for line in view.lines() {
+    if line.starts_with("hazard ") { lines.add(line) }
+  }
+
+  lines
 }
 
-// It ends with every message on one channel that's in order, so no hazard is left.
+// It ends with every message on one channel that's in order, so no hazard is left. On the way,
+// merges make hazards as well as removing them.
 fn merge_all(editor: net.Conn) {
   last = service(senders)
-  for i in 0..senders { expect_ok(editor, "merge {service(i)} {last}") }
+  var before = hazard_lines(editor), made = 0
+  for i in 0..senders {
+    reply = ask(editor, "merge {service(i)} {last}")
+    after = hazard_lines(editor)
+    gone = before.count(line => not after.has(line))
+    if not reply.starts_with("ok unflagged {gone}: ") { panic("a merge gave the wrong count") }
+    made += after.size - (before.size - gone)
+    before = after
+  }
+
+  if made == 0 { panic("no merge made a hazard") }
 
   layout = prompt_view(editor, "layout")
   if layout.count("\nservice ") != 1 { panic("a merged service is still there") }
