@@ -163,9 +163,16 @@ pub proof fn two_writers_are_flagged(
     every row in first.receive + 1..=second.receive { not diagram.events[row].is_held }
   require not comes_before(diagram.events, first.receive, second.send)
   claim find(diagram).has(Pair { upper: first.receive, lower: second.receive })
+  claim cause(diagram, first.receive, second.receive) == second.receive
 
   chains.one_more_link(diagram.events, first.receive, first.receive, second.receive)
   never_waits(diagram, first, second, second, second.receive)
+
+  // The second receive could be early, and nothing lower is on a chain to it.
+  prove could_be_early(diagram, first.receive, second.receive, second.receive)
+  if cause(diagram, first.receive, second.receive) is some(found) {
+    chains.chains_go_down(diagram.events, found, second.receive)
+  }
 }
 
 // ## Lemmas
