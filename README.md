@@ -194,7 +194,8 @@ Order and races:
 
 Hazards and their cures:
 - A hazard is found exactly when the rule above says so. Each pair is found once, in order of rows, and no pair is both a hazard and a race.
-- `why` finds just those hazards, and the early receive that it finds is the lower event's trigger.
+- If two events touch the same data and at least one writes it, exactly one of these is true: they're found as a race, they're found as a hazard, or one waits for the other.
+- `why` finds an early receive for every hazard and for no other pair, and it's the one that the rule names.
 - `fifo` alone never cures a hazard between two receives that have different senders and write the same data. This is proved where the lower receive isn't held, and nor is any on the rows between them.
 - No message overtakes another on a channel that's in order.
 - `hold` and `fifo` change no event's row, and neither add nor remove a chain or a race.
@@ -211,17 +212,19 @@ Merges:
 - A merge moves just SERVICE's events to INTO's line, and removes SERVICE. The other services keep their order.
 - It adds and loses no event, and changes no event's ID, row, label, reads, writes or hold.
 - If one event came before another, it still does after a merge, and any pair that races after a merge raced before it. Hazards may come or go.
+- A merge finds exactly its unflagged pairs, each once and in order of rows. Its reply is `ok` if there are none, and otherwise begins `ok unflagged` and their number.
 - A channel is in order after a merge exactly when one that became it was. So a message whose channel was in order is still on such a channel.
 
 ### Only tested
-The proofs start at a command that has been parsed. Apart from the first words of `why`'s reply, they stop before an answer is turned into text, and they don't cover connections or the disk. So a valid edit can still get `error unsaved` or `error unsure`.
-- Reading commands, passing them to the proved code, choosing any error other than `cycle` or `overtake`, and writing out IDs, chains, races, hazards, the end of `why`'s reply, the sends in `error overtake`, and views. 12,000 random edits of every kind are compared with a slow model, including ones that name what has been removed. So are the hazards in 160 diagrams that are crowded with cures, and every merge of two lines in 80 more.
+The proofs start at a command that has been parsed. Apart from the first words of the replies to `why` and `merge`, they stop before an answer is turned into text, and they don't cover connections or the disk. So a valid edit can still get `error unsaved` or `error unsure`.
+- Reading commands, passing them to the proved code, choosing any error other than `cycle` or `overtake`, and writing out IDs, chains, races, hazards, the end of `why`'s reply, the pairs that a merge lists, the sends in `error overtake`, and views. 12,000 random edits of every kind are compared with a slow model, including ones that name what has been removed. So are the hazards in 160 diagrams that are crowded with cures, and every merge of two lines in 80 more.
+- That the rules miss no real swap. 300 random diagrams are each played out 40 times, with messages that take any time to arrive, and every pair that swaps has to have been flagged.
 - Drawing the picture. A test follows each arrow's strokes from its send to its receive, in all of the model's pictures, for any three arrows among three services, and in tangles of sixty.
 - Which rows events on different lines get, beyond arrows pointing down. The random edits check that only a receive, and what has to follow it, is lowered past other events.
 - Watchers end up with the same diagram, and never go back to an older one, even when five edit at once. Nobody sees an edit before it's saved.
 - An edit that got `ok` survives a crash or a power failure, and so does the count of IDs. A merge is saved whole or not at all.
 - A connection is closed for a stall or a late join, and not for slow typing.
-- The largest diagram works over real sockets, with 20 watchers. So does one with over 120,000 hazards and every channel in order, whose views stay prompt, and whose services can all be merged into one.
+- The largest diagram works over real sockets, with 20 watchers. So does one with over 120,000 hazards and every channel in order, whose views stay prompt, and whose services can all be merged into one. So does a relay of 250 messages, where one merge unflags over 60,000 pairs.
 - A data folder from before `hold` and `fifo` opens unchanged, whether its server was stopped or killed.
 
 ### Checked at run time
