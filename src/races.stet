@@ -42,12 +42,10 @@ pub fn find(events: [Event]) -> List<Pair> {
 
     followers = order.followers(events, upper)
     for lower in upper + 1..events.size {
-      // Without these two, the proof needs the longer search.
+      // Without this, the proof needs the longer search.
       invariant every done in upper + 1..lower {
         if is_race(events, upper, done) { races.has(Pair { upper, lower: done }) }
       }
-
-      invariant is_top_down(races) and every race in races { is_listed_before(race, upper, lower) }
 
       proof order.is_exact(followers, lower)
       proof chains.chains_go_down(events, lower, upper)

@@ -199,5 +199,4 @@ pub proof fn covers_channels(diagram: Diagram, one: Message, other: Message, row
   claim waits_for(diagram, one.receive, row)
 
   prove row < one.receive  // Otherwise one message would have overtaken the other.
-  prove waits_directly(diagram, one.receive, row)
 }
