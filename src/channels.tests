@@ -1,4 +1,4 @@
-import ./helpers { drawn, rows, run }
+import ./helpers { drawn, rows, run, three_services }
 import ./state { State }
 
 fn expect_refused(edit state: State, line: Str, reply: Str) {
@@ -28,8 +28,7 @@ test "fifo needs two services, and on or off" {
 }
 
 test "no edit can have a message overtake another on a channel that's in order" {
-  var state =
-    drawn("service a; service b; service db; arrow a db; arrow a db; fifo db a on; fifo a db on")
+  var state = three_services("arrow a db; arrow a db; fifo db a on; fifo a db on")
   for line in ["move 4 before:2", "move 2 after:4", "move 1 after:3", "move 3 before:1"] {
     (fast, slow) = if line.contains("4") { (3, 1) } else { (1, 3) }
     expect_refused(edit state, line, "overtake send {fast} would overtake send {slow} on a -> db")
@@ -50,7 +49,7 @@ test "no edit can have a message overtake another on a channel that's in order" 
 }
 
 test "a channel can't be put in order while its messages cross, or be joined by one that would" {
-  var state = drawn("service a; service b; service db; arrow a db; arrow a before:2")
+  var state = three_services("arrow a db; arrow a before:2")
   crossed = "overtake send 3 would overtake send 1 on a -> db"
   expect_refused(edit state, "fifo a db on", crossed)
   for line in ["fifo a db off", "fifo db a on", "move 3 b", "fifo a db on"] {
@@ -83,14 +82,14 @@ test "a merge is refused while it would put crossing messages on a channel that'
     // The channel that's in order has no messages, and a's line is empty.
     ("arrow b db; arrow b before:2", "a db", "b -> db"),
   )
-  var state = drawn("service a; service b; service db; {arrows}; fifo {in_order} on")
+  var state = three_services("{arrows}; fifo {in_order} on")
   expect_refused(edit state, "merge a b", "overtake send 3 would overtake send 1 on {merged}")
   expect run(edit state, each("fifo {in_order} off", "move 4 after:2")) == "ok"
   expect run(edit state, "merge a b") == "ok"
 }
 
 test "a merge may leave messages crossing on a channel that isn't in order" {
-  var state = drawn("service a; service b; service db; arrow a db; arrow b before:2; fifo db a on")
+  var state = three_services("arrow a db; arrow b before:2; fifo db a on")
   expect run(edit state, "merge a b") == "ok"
   expect rows(state) == "1@b 3@b 4@db 2@db"
 }

@@ -1,5 +1,4 @@
-import ./helpers { drawn, four_services, rows, run }
-import ./state { State }
+import ./helpers { drawn, flagged, four_services, rows, run, shown, three_services }
 
 test "a step goes at the bottom of a line, or next to another event" {
   var state = drawn("service web; service cart")
@@ -179,15 +178,6 @@ test "held receives are listed by row, and the mark moves and is removed with it
 
 // ## Merging
 
-fn three_services(edits: Str) -> State { drawn("service a; service b; service db; {edits}") }
-
-// A view's lines, without its heading and its end.
-fn shown(edit state: State, view: Str) -> Text {
-  text = run(edit state, view)
-  lines = text.lines()
-  lines[1..lines.size - 1].join(" / ")
-}
-
 test "merged lines interleave as they're drawn, and the old name is free again" {
   var state = three_services("step a one; step b two; step a three; step before:2 four")
   expect run(edit state, "merge a b") == "ok"
@@ -227,19 +217,19 @@ test "a message between merged services becomes one like any other from a servic
 
 test "a merge can turn a race into a hazard" {
   var state = three_services("arrow db a; arrow db b; write 2 x; write 4 x")
-  expect shown(edit state, "races") == "race 2 4 x"
+  expect flagged(edit state) == "race 2 4 x"
   expect run(edit state, "merge a b") == "ok"
-  expect shown(edit state, "races") == "hazard 2 4 x"
+  expect flagged(edit state) == "hazard 2 4 x"
   expect run(edit state, "why 2 4") == "ok ordered 2@b -> 4@b unless 4 arrives early"
 }
 
 test "a cure carries over a merge" {
   var state =
     three_services("arrow a db; arrow a db; write 2 x; write 4 x; fifo a db on; merge a b")
-  expect shown(edit state, "races") == ""
+  expect flagged(edit state) == ""
   expect shown(edit state, "layout").ends_with(" / writes 4 x / fifo b db")
   expect run(edit state, "fifo b db off") == "ok"
-  expect shown(edit state, "races") == "hazard 2 4 x"
+  expect flagged(edit state) == "hazard 2 4 x"
 }
 
 test "a merge renames both ends of a channel, and lists each channel once" {
@@ -277,22 +267,22 @@ test "the service that's merged into keeps its place, so a merge can rename one"
 
 test "a merge says that a race went, when it changes a step's trigger" {
   var state = four_services("arrow a db; arrow c b; step db; step b; write 5 x; write 6 x")
-  expect shown(edit state, "races") == "race 5 6 x"
+  expect flagged(edit state) == "race 5 6 x"
   expect run(edit state, "merge b db") == "ok unflagged 1: 5 6"
-  expect shown(edit state, "races") == ""
+  expect flagged(edit state) == ""
 }
 
 test "a merge says that a race went, when it gives a step a trigger" {
   var state = four_services("arrow a db; step b timer; write 2 x; write 3 x")
   expect run(edit state, "merge b db") == "ok unflagged 1: 2 3"
-  expect shown(edit state, "races") == ""
+  expect flagged(edit state) == ""
 }
 
 test "a merge says that a hazard went, when it puts a service's timers in order" {
   var state = four_services("arrow b b; arrow before:2 b; write 2 x; write 4 x; fifo a b on")
-  expect shown(edit state, "races") == "hazard 2 4 x"
+  expect flagged(edit state) == "hazard 2 4 x"
   expect run(edit state, "merge a b") == "ok unflagged 1: 2 4"
-  expect shown(edit state, "races") == ""
+  expect flagged(edit state) == ""
 }
 
 test "a merge counts every unflagged pair, and lists the first ten" {

@@ -1,24 +1,9 @@
-import ./helpers { drawn, four_services, run }
-import ./state { State }
-
-fn diagram_of(edits: Str) -> State { drawn("service a; service b; service db; {edits}") }
-
-// The lines of `races`, without its heading and its end.
-fn flagged(edit state: State) -> Text {
-  view = run(edit state, "races")
-  lines = view.lines()
-  lines[1..lines.size - 1].join("; ")
-}
-
-fn flagged_after(edit state: State, edits: Str) -> Text {
-  for line in edits.split_text("; ") { expect run(edit state, line).starts_with("ok") }
-  flagged(edit state)
-}
+import ./helpers { flagged, flagged_after, four_services, run, three_services }
 
 const two_writers = "arrow a db; arrow b db; write 2 status; write 4 status"
 
 test "two writers are a hazard until the lower receive is held" {
-  var state = diagram_of(two_writers)
+  var state = three_services(two_writers)
   expect flagged(edit state) == "hazard 2 4 status"
   expect flagged_after(edit state, "hold 2 on") == "hazard 2 4 status"
   expect flagged_after(edit state, "hold 4 on") == ""
@@ -27,7 +12,7 @@ test "two writers are a hazard until the lower receive is held" {
 }
 
 test "why and the picture show a hazard, until it's cured" {
-  var state = diagram_of(two_writers)
+  var state = three_services(two_writers)
   expect run(edit state, each("why 4 2", "why 2 4"))
     == "ok ordered 2@db -> 4@db unless 4 arrives early"
   expect run(edit state, "picture") == """
@@ -50,7 +35,7 @@ test "why and the picture show a hazard, until it's cured" {
 
 test "steps after a receive are a hazard, unless the first is acknowledged once it's done" {
   var state =
-    diagram_of("arrow a db; step db; arrow b db; step db; write 3 x; read 3 y; read 6 x y")
+    three_services("arrow a db; step db; arrow b db; step db; write 3 x; read 3 y; read 6 x y")
   expect flagged(edit state) == "hazard 3 6 x"
   expect run(edit state, "why 3 6") == "ok ordered 3@db -> 6@db unless 5 arrives early"
   expect run(edit state, "arrow after:3 before:4") == "ok 7 8"
@@ -59,12 +44,12 @@ test "steps after a receive are a hazard, unless the first is acknowledged once 
 }
 
 test "an answer can beat our own bookkeeping, which has no trigger" {
-  var state = diagram_of(
+  var state = three_services(
     "arrow a b charge; step a save pending; arrow b a paid; write 3 status; write 5 status"
   )
   expect flagged(edit state) == "hazard 3 5 status"
   expect flagged_after(edit state, "step db; read 6 status")
-    == "race 3 6 status; race 5 6 status; hazard 3 5 status"
+    == "race 3 6 status / race 5 6 status / hazard 3 5 status"
   expect run(edit state, "fifo b a on") == "ok"
   expect run(edit state, "picture") == """
     picture 11
@@ -84,7 +69,7 @@ test "an answer can beat our own bookkeeping, which has no trigger" {
 }
 
 test "one sender's messages are a hazard until their own channel is in order" {
-  var state = diagram_of("arrow a db; arrow a db; write 2 x; write 4 x")
+  var state = three_services("arrow a db; arrow a db; write 2 x; write 4 x")
   expect flagged(edit state) == "hazard 2 4 x"
   expect flagged_after(edit state, "fifo db a on") == "hazard 2 4 x"
   expect flagged_after(edit state, "fifo a db on") == ""
@@ -93,7 +78,7 @@ test "one sender's messages are a hazard until their own channel is in order" {
 }
 
 test "a message is safe if it's queued behind a held one that's below the upper event" {
-  var state = diagram_of("arrow b db; arrow a db; arrow a db; write 2 x; write 6 x")
+  var state = three_services("arrow b db; arrow a db; arrow a db; write 2 x; write 6 x")
   expect flagged(edit state) == "hazard 2 6 x"
   expect flagged_after(edit state, "fifo a db on") == "hazard 2 6 x"
   expect flagged_after(edit state, "fifo a db off; hold 4 on") == "hazard 2 6 x"
@@ -102,7 +87,7 @@ test "a message is safe if it's queued behind a held one that's below the upper 
 }
 
 test "a channel that's in order only protects what its own receive triggers" {
-  var state = diagram_of("arrow a db; step db; arrow a db; write 3 x; write 5 x; fifo a db on")
+  var state = three_services("arrow a db; step db; arrow a db; write 3 x; write 5 x; fifo a db on")
   expect flagged(edit state) == ""
   expect flagged_after(edit state, "arrow b after:3") == ""
   expect flagged_after(edit state, "move 7 before:3") == "hazard 3 5 x"
@@ -110,7 +95,7 @@ test "a channel that's in order only protects what its own receive triggers" {
 
 test "a timer can beat what follows its send, but not the send or what's above it" {
   var state =
-    diagram_of("step a; arrow a a; step before:3; write 1 x; write 2 x; write 4 x; read 3 x")
+    three_services("step a; arrow a a; step before:3; write 1 x; write 2 x; write 4 x; read 3 x")
   expect flagged(edit state) == "hazard 4 3 x"
 }
 
@@ -121,7 +106,7 @@ test "a timer is a hazard only with what comes after it's set" {
 }
 
 test "hazards end the layout, by row, and each has all its data" {
-  var state = diagram_of(
+  var state = three_services(
     "arrow a db; arrow b before:2; step before:4; read 5 y z; write 5 x; write 4 y x; read 2 x z; "
       + "write 1 z; arrow a b; hold 7 on; fifo a b on"
   )

@@ -1,9 +1,4 @@
-import ./helpers { drawn, run }
-import ./state { State }
-
-fn flagged(edit state: State) -> Text {
-  run(edit state, "races").lines().filter(line => line.starts_with("race ")).join("; ")
-}
+import ./helpers { drawn, flagged, run }
 
 test "two unordered events race if they touch the same data and one writes" {
   (first, second) = (each("read", "write"), each("read", "write"))
