@@ -21,6 +21,12 @@ fn receive(connection: Str) -> Text { write_bytes(connection, "", 1s).bytes().ut
 
 fn join(name: Str) { expect send(name, "join {name} off") == "ok\n" }
 
+// Sends each connection's line at the same time, and returns the replies in the order of `lines`.
+// The test runs again for other orders in which the server could get to them.
+fn send_at_once(lines: [(Str, Str)]) -> List<Text> {
+  simulate(only: [], () => tasks.map(lines, ((connection, line)) => send(connection, line)))
+}
+
 test "engineers share one diagram" {
   with_server(() => {
     for name in ["ann", "bob"] { join(name) }
@@ -372,9 +378,8 @@ test "of two arrows that together make a cycle, only one is accepted" {
   with_server(() => {
     for name in ["ann", "bob"] { join(name) }
     _ = send("ann", "service a\nservice b\nstep a\nstep b")
-    edits = [("ann", "arrow after:1 before:2"), ("bob", "arrow after:2 before:1")]
     replies =
-      simulate(only: [], () => tasks.map(edits, ((name, line)) => send(name, line))).sorted()
+      send_at_once([("ann", "arrow after:1 before:2"), ("bob", "arrow after:2 before:1")]).sorted()
     expect replies[0].starts_with("error cycle") and replies[1] == "ok 3 4\n"
   })
 }
@@ -383,9 +388,7 @@ test "of a fifo and a move that together make an overtake, only one is accepted"
   with_server(() => {
     for name in ["ann", "bob"] { join(name) }
     _ = send("ann", "service a\nservice b\narrow a b\narrow a b")
-    edits = [("ann", "fifo a b on"), ("bob", "move 4 before:2")]
-    replies =
-      simulate(only: [], () => tasks.map(edits, ((name, line)) => send(name, line))).sorted()
+    replies = send_at_once([("ann", "fifo a b on"), ("bob", "move 4 before:2")]).sorted()
     expect replies[0].starts_with("error overtake") and replies[1] == "ok\n"
   })
 }
@@ -394,9 +397,7 @@ test "of a fifo and a merge that together make an overtake, only one is accepted
   with_server(() => {
     for name in ["ann", "bob"] { join(name) }
     _ = send("ann", "service a\nservice b\nservice db\narrow a db\narrow b before:2")
-    edits = [("ann", "fifo b db on"), ("bob", "merge a b")]
-    replies =
-      simulate(only: [], () => tasks.map(edits, ((name, line)) => send(name, line))).sorted()
+    replies = send_at_once([("ann", "fifo b db on"), ("bob", "merge a b")]).sorted()
     expect replies == ["error overtake send 3 would overtake send 1 on b -> db\n", "ok\n"]
   })
 }
@@ -405,8 +406,7 @@ test "when two services are merged into each other at once, one is left, with al
   with_server(() => {
     for name in ["ann", "bob"] { join(name) }
     _ = send("ann", "service a\nservice b\nstep a\nstep b")
-    edits = [("ann", "merge a b"), ("bob", "merge b a")]
-    replies = simulate(only: [], () => tasks.map(edits, ((name, line)) => send(name, line)))
+    replies = send_at_once([("ann", "merge a b"), ("bob", "merge b a")])
     (gone, kept) = if replies[0] == "ok\n" { ("a", "b") } else { ("b", "a") }
     expect replies.sorted() == ["error missing there's no service {gone}\n", "ok\n"]
     expect send("ann", "layout")

@@ -1,8 +1,6 @@
 // Runs the built server on the longest relay that the quotas allow. One service passes on each of
 // another's messages, so half the hazards are across two lines, until one merge removes them all.
-import exec
 import net
-import settings
 import ./client { ask, expect_ok, prompt_view, start_server }
 
 const messages = 250
@@ -20,10 +18,8 @@ fn draw_largest(editor: net.Conn) {
 }
 
 fn main() {
-  port = settings.port("PORT") else panic("PORT isn't set")
-  server = start_server(port)
-  editor = net.connect("127.0.0.1", port)
-  expect_ok(editor, "join ann off")
+  server = start_server()
+  editor = server.join("ann")
   draw_largest(editor)
 
   // Each write could swap with the read and the write of every earlier message.
@@ -39,5 +35,5 @@ fn main() {
   listed = "2 8, 2 12, 2 16, 2 20, 2 24, 2 28, 2 32, 2 36, 2 40, 2 44"
   if ask(editor, "merge spare a") != "ok unflagged {hazards}: {listed}\n" { panic("wrong reply") }
   if prompt_view(editor, "races").contains("\nhazard ") { panic("a hazard is left") }
-  if exec.stop(server, :term, 10s) is not :exited(0) { panic("the server didn't stop cleanly") }
+  server.stop()
 }

@@ -1,8 +1,6 @@
 // Runs the built server on the most hazards that the quotas allow, with the longest names and every
 // channel in order, and reads it back after a kill. Then it merges all the services into one.
-import exec
 import net
-import settings
 import ./client { ask, expect_ok, prompt_view, start_server }
 
 const arrows = 500
@@ -69,10 +67,8 @@ fn merge_all(editor: net.Conn) {
 }
 
 fn main() {
-  port = settings.port("PORT") else panic("PORT isn't set")
-  server = start_server(port)
-  editor = net.connect("127.0.0.1", port)
-  expect_ok(editor, "join ann off")
+  var server = start_server()
+  editor = server.join("ann")
   draw_largest(editor)
 
   for (view, start) in [("races", "\nhazard "), ("layout", "\nhazard "), ("picture", "\n! ")] {
@@ -83,11 +79,8 @@ fn main() {
   if not ask(editor, "move 1000 before:2").starts_with("error overtake") { panic("it overtook") }
 
   layout = ask(editor, "layout", "\nend\n")
-  _ = exec.stop(server, :kill, 10s)
-  restarted = start_server(port)
-  reader = net.connect("127.0.0.1", port)
-  expect_ok(reader, "join bob off")
+  reader = server.crash_and_rejoin()
   if ask(reader, "layout", "\nend\n") != layout { panic("the diagram changed in a restart") }
   merge_all(reader)
-  if exec.stop(restarted, :term, 10s) is not :exited(0) { panic("the server didn't stop cleanly") }
+  server.stop()
 }

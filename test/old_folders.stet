@@ -4,10 +4,7 @@
 //     service a; service b; service db; arrow a db; arrow b db; write 2 status; write 4 status
 //
 // The store's state.room and state.repeats are left out, since it makes them again.
-import exec
 import io
-import net
-import settings
 import ./client { ask, expect_ok, start_server }
 
 const stopped = embed "old_folders/stopped/"
@@ -31,31 +28,26 @@ const old_layout = """
 
   """
 
-fn check_folder(port: net.Port, folder: Str) {
-  server = start_server(port, folder)
-  editor = net.connect("127.0.0.1", port)
-  expect_ok(editor, "join ann off")
+fn check_folder(folder: Str) {
+  var server = start_server(folder)
+  editor = server.join("ann")
   if ask(editor, "layout", "\nend\n") != old_layout { panic("an old diagram has changed") }
   if ask(editor, "step b") != "ok 5\n" { panic("an old diagram's next ID has changed") }
 
   // The folder now has edits of both kinds.
   for line in ["hold 4 on", "fifo a db on"] { expect_ok(editor, line) }
-  _ = exec.stop(server, :kill, 10s)
-  restarted = start_server(port, folder)
-  reader = net.connect("127.0.0.1", port)
-  expect_ok(reader, "join bob off")
+  reader = server.crash_and_rejoin()
   if not ask(reader, "layout", "\nend\n").ends_with("\nheld 4\nfifo a db\nend\n") {
     panic("the cures were lost")
   }
 
-  if exec.stop(restarted, :term, 10s) is not :exited(0) { panic("the server didn't stop cleanly") }
+  server.stop()
 }
 
 fn main() {
-  port = settings.port("PORT") else panic("PORT isn't set")
   for (folder, files) in [("stopped", stopped[..]), ("killed", killed[..])] {
     io.make_folders("./{folder}")
     for (name, bytes) in files { io.save("./{folder}/{name}", bytes) }
-    check_folder(port, folder)
+    check_folder(folder)
   }
 }

@@ -1,8 +1,6 @@
 // Runs the built server over real sockets: the largest diagram that the quotas allow, with the most
 // races and the longest names, mirrored to many watchers and then read back after a kill.
-import exec
 import net
-import settings
 import ./client { ask, expect_ok, read_through, start_server }
 
 const watcher_count = 20
@@ -34,15 +32,13 @@ fn expected_races() -> Int {
 }
 
 fn main() {
-  port = settings.port("PORT") else panic("PORT isn't set")
-  server = start_server(port)
-  editor = net.connect("127.0.0.1", port)
-  expect_ok(editor, "join ann off")
+  var server = start_server()
+  editor = server.join("ann")
   draw_largest(editor)
 
   var watchers = List<net.Conn>()
   for i in 0..watcher_count {
-    watchers.push(net.connect("127.0.0.1", port))
+    watchers.push(server.connect())
     _ = ask(watchers[i], "join watcher-{i}", "\nend\n")
   }
 
@@ -59,10 +55,7 @@ fn main() {
   if ask(editor, "races", "\nend\n").count("\nrace ") != expected_races() { panic("wrong races") }
 
   layout = ask(editor, "layout", "\nend\n")
-  _ = exec.stop(server, :kill, 10s)
-  restarted = start_server(port)
-  reader = net.connect("127.0.0.1", port)
-  expect_ok(reader, "join bob off")
+  reader = server.crash_and_rejoin()
   if ask(reader, "layout", "\nend\n") != layout { panic("the diagram changed in a restart") }
-  if exec.stop(restarted, :term, 10s) is not :exited(0) { panic("the server didn't stop cleanly") }
+  server.stop()
 }
