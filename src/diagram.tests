@@ -223,6 +223,14 @@ test "a merge can turn a race into a hazard" {
   expect run(edit state, "why 2 4") == "ok ordered 2@b -> 4@b unless 4 arrives early"
 }
 
+test "a merge can flag a pair that was safe" {
+  var state = four_services("arrow a b; arrow c db; step b; write 2 x; write 5 x")
+  expect flagged(edit state) == ""
+  expect run(edit state, "merge db b") == "ok"
+  expect flagged(edit state) == "hazard 2 5 x"
+  expect run(edit state, "why 2 5") == "ok ordered 2@b -> 5@b unless 4 arrives early"
+}
+
 test "a cure carries over a merge" {
   var state =
     three_services("arrow a db; arrow a db; write 2 x; write 4 x; fifo a db on; merge a b")
@@ -263,6 +271,17 @@ test "the service that's merged into keeps its place, so a merge can rename one"
   expect state.diagram.services.join(" ") == "pay db"
 }
 
+test "a rename keeps every warning" {
+  var state =
+    four_services("arrow a db; arrow b db; step c; write 2 x; write 4 x; read 5 x; fifo a db on")
+  warnings = "race 2 5 x / race 4 5 x / hazard 2 4 x"
+  expect flagged(edit state) == warnings
+  for line in ["service store before db", "merge db store"] { expect run(edit state, line) == "ok" }
+  expect flagged(edit state) == warnings
+  expect shown(edit state, "layout").contains(" / fifo a store / ")
+  expect run(edit state, "why 2 4") == "ok ordered 2@store -> 4@store unless 4 arrives early"
+}
+
 // ## The warnings that a merge removes
 
 test "a merge says that a race went, when it changes a step's trigger" {
@@ -283,6 +302,20 @@ test "a merge says that a hazard went, when it puts a service's timers in order"
   expect flagged(edit state) == "hazard 2 4 x"
   expect run(edit state, "merge a b") == "ok unflagged 1: 2 4"
   expect flagged(edit state) == ""
+}
+
+test "a merge can unflag a pair on two other lines" {
+  var state = four_services("arrow c a; arrow b db; write 1 x; read 4 x")
+  expect flagged(edit state) == "race 1 4 x"
+  expect run(edit state, "merge a b") == "ok unflagged 1: 1 4"
+  expect run(edit state, "why 1 4") == "ok ordered 1@c -> 2@b -> 3@b -> 4@db"
+}
+
+test "a merge lists all of exactly ten unflagged pairs" {
+  var state = four_services("step a; step a; step b; step b; step b; step b; step b")
+  for id in 1..=7 { expect run(edit state, "write {id} x") == "ok" }
+  expect run(edit state, "merge a b")
+    == "ok unflagged 10: 1 3, 1 4, 1 5, 1 6, 1 7, 2 3, 2 4, 2 5, 2 6, 2 7"
 }
 
 test "a merge counts every unflagged pair, and lists the first ten" {

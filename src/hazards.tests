@@ -182,3 +182,21 @@ test "messages that are passed on keep their order only if both channels do" {
   expect flagged(edit state) == "hazard 4 8 x"
   expect flagged_after(edit state, "fifo a c on") == ""
 }
+
+test "a hazard with two causes stays until both are held" {
+  var state = four_services("arrow a db; arrow b db; arrow db c; arrow b c; write 2 x; read 8 x")
+  chain = "ok ordered 2@db -> 5@db -> 6@c -> 8@c"
+  expect flagged(edit state) == "hazard 2 8 x"
+  expect run(edit state, "why 2 8") == "{chain} unless 8 arrives early"
+  expect flagged_after(edit state, "hold 8 on") == "hazard 2 8 x"
+  expect run(edit state, "why 2 8") == "{chain} unless 4 arrives early"
+  expect flagged_after(edit state, "hold 4 on") == ""
+}
+
+// If c's sends swap, 8 is at the front of its channel while it waits for 4. README.md lists this
+// among the rule's limits.
+test "a design that hold and fifo can get stuck has no warning" {
+  var state = four_services("arrow a c; arrow c db; arrow b c; arrow c db; write 4 x; write 8 x")
+  expect flagged_after(edit state, "fifo c db on; hold 8 on") == ""
+  expect run(edit state, "why 4 8") == "ok ordered 4@db -> 8@db"
+}

@@ -63,6 +63,22 @@ test "a mistake doesn't end the session, but quit does" {
   })
 }
 
+test "a label's limit is in bytes, and a bad line within the size limit doesn't end the session" {
+  with_server(() => {
+    join("ann")
+    _ = send("ann", "service a\nservice b\nservice c\nservice db")
+    expect send("ann", "step a {"é".repeat(60)}") == "ok 1\n"
+    expect send("ann", "step a {"é".repeat(61)}") == "error syntax a label is at most 120 bytes\n"
+    expect send("ann", "step\ta")
+      == "error syntax a line has to be UTF-8, with no control characters\n"
+    for line in ["join bob", "x".repeat(1_024)] {
+      expect send("ann", line) == "error syntax there's no such command, so try: help\n"
+    }
+
+    expect send("ann", "races") == "races 5\nend\n"
+  })
+}
+
 test "a line that's too long ends the session" {
   with_server(() => {
     join("ann")
@@ -278,6 +294,19 @@ test "an engineer gets the picture on joining, and after everyone's edits" {
 
     expect send("bob", "remove 7").starts_with("error missing")
     expect receive("ann") == "" and receive("bob") == ""
+  })
+}
+
+test "two engineers may join under one name" {
+  with_server(() => {
+    expect send("first", "join Ann off") == "ok\n"
+    expect send("second", "join ann off") == "ok\n"
+    _ = send("first", "service a\nservice b\nservice c\nservice db")
+    _ = send("watcher", "join watcher races")
+    expect send("first", "step a") == "ok 1\n"
+    expect receive("watcher") == "update races 5 ann: step a\nend\n"
+    expect send("second", "step b") == "ok 2\n"
+    expect receive("watcher") == "update races 6 ann: step b\nend\n"
   })
 }
 
