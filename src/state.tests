@@ -8,8 +8,8 @@ const service_names: List<Text> = ["a", "b", "c", "d", "before", "7", "a-very-lo
 const data_names: List<Text> = ["x", "y"]
 
 data Model {
-  services: List<Text> = ["a", "b", "c", "d"],           // from left to right
-  lines: List<List<Int>> = List.filled(4, List<Int>()),  // each service's events, from the top
+  services: List<Text>,    // from left to right
+  lines: List<List<Int>>,  // each service's events, from the top
   arrows: Set<(Int, Int)> = Set(),
   reads: Set<(Int, Text)> = Set(),
   writes: Set<(Int, Text)> = Set(),
@@ -17,6 +17,10 @@ data Model {
   held: Set<Int> = Set(),
   in_order: Set<(Text, Text)> = Set(),
   next_id: Int = 1,
+}
+
+fn Model.new(services: [Text]) -> Model {
+  Model { services, lines: List.filled(services.size, List<Int>()) }
 }
 
 fn Model.ids(self) -> List<Int> { @lines.flat_map(line => line) }
@@ -50,10 +54,13 @@ fn Model.closure(self, take pairs: Set<(Int, Int)>) -> Set<(Int, Int)> {
   pairs
 }
 
+fn Model.touches(self, id: Int, name: Text) -> Bool {
+  @reads.has((id, name)) or @writes.has((id, name))
+}
+
 fn Model.contested(self, a: Int, b: Int) -> List<Text> {
   data_names.filter(name => {
-    both_touch = [a, b].all(id => @reads.has((id, name)) or @writes.has((id, name)))
-    both_touch and [a, b].any(id => @writes.has((id, name)))
+    @touches(a, name) and @touches(b, name) and [a, b].any(id => @writes.has((id, name)))
   })
 }
 
@@ -78,6 +85,10 @@ fn Model.line_of(self, id: Int) -> Int {
 fn Model.is_above(self, a: Int, b: Int) -> Bool {
   line = @lines[@line_of(a)]
   line.find(a) is some(top) and line.find(b) is some(bottom) and top < bottom
+}
+
+fn Model.send_of(self, id: Int) -> Int? {
+  @arrows.keys().first_where(((_, receive)) => receive == id).map(((send, _)) => send)
 }
 
 fn Model.channel_of(self, arrow: (Int, Int)) -> (Text, Text) {
@@ -178,96 +189,52 @@ fn Model.early_receive(self, by_row: [Int], a: Int, b: Int) -> Int? {
   early
 }
 
-fn Model.take_off_line(edit self, id: Int) {
-  for edit line in @lines { line.retain(other => other != id) }
-}
-
-data Spot { line: Int, index: Int, word: Text }
-
-fn Model.random_spot(self, edit rng: random.Rng) -> Spot {
-  line = rng.below(@services.size)
-  @spot_on(line, edit rng)
-}
-
-// Picks a gap in a line, and one of the ways to name it.
-fn Model.spot_on(self, line: Int, edit rng: random.Rng) -> Spot {
-  ids = @lines[line]
-  index = rng.below(ids.size + 1)
-  word = if index > 0 and rng.below(2) == 0 {
-    "after:{ids[index - 1]}"
-  } else if index < ids.size {
-    "before:{ids[index]}"
-  } else {
-    @services[line]
+// Each pair that's a race or a hazard, as it's drawn from the top down.
+fn Model.flagged(self, by_row: [Int]) -> List<(Int, Int)> {
+  warned = Set.of((@races() + @hazards()).flat_map(((a, b, _)) => [(a, b), (b, a)]))
+  var pairs = List<(Int, Int)>()
+  for row, a in by_row {
+    for b in by_row[row + 1..] {
+      if warned.has((a, b)) { pairs.push((a, b)) }
+    }
   }
 
-  Spot { line, index, word }
+  pairs
 }
 
-// A command, and the reply that it should get unless it makes a cycle or an overtake.
-data Exchange { command: Text, reply: Text = "ok" }
+// ## Edits
+// Each is made even if that leaves a cycle or an overtake, and returns the reply that the server
+// should give if it doesn't.
 
-// Makes a random edit, even if that makes a cycle or an overtake. `by_row` has the IDs as they're
-// drawn, which only a merge needs.
-fn Model.random_edit(edit self, by_row: [Int], edit rng: random.Rng) -> Exchange {
-  if @services.is_empty() { return @add_service(edit rng) }
-  match rng.below(15) {
-    0 => @add_service(edit rng)
-    1 => @drop_service(edit rng)
-    2 => @stale_edit(edit rng)
-    3 => @hold(edit rng)
-    4 => @fifo(edit rng)
-    5 => @merge(random_service(edit rng), random_service(edit rng), by_row)
-    else => @edit_events(edit rng)
-  }
-}
+fn no_service(name: Str) -> Text { "error missing there's no service {name}" }
 
-fn random_service(edit rng: random.Rng) -> Text { service_names[rng.below(service_names.size)] }
-
-fn no_service(command: Str, name: Str) -> Exchange {
-  Exchange { command, reply: "error missing there's no service {name}" }
-}
-
-fn Model.add_service(edit self, edit rng: random.Rng) -> Exchange {
-  name = random_service(edit rng)
-  neighbor = random_service(edit rng)
-  is_last = rng.below(2) == 0
-  command = if is_last { "service {name}" } else { "service {name} before {neighbor}" }
-  if @services.has(name) {
-    return Exchange { command, reply: "error exists there's already a service {name}" }
-  }
+fn Model.add_service(edit self, name: Text, left_of: Text?) -> Text {
+  if @services.has(name) { return "error exists there's already a service {name}" }
 
   var column = @services.size
-  if not is_last {
-    column = @services.find(neighbor) else return no_service(command, neighbor)
+  if left_of is some(neighbor) {
+    column = @services.find(neighbor) else return no_service(neighbor)
   }
 
   @services.insert(column, name)
   @lines.insert(column, [])
-  Exchange { command }
+  "ok"
 }
 
-fn Model.drop_service(edit self, edit rng: random.Rng) -> Exchange {
-  name = random_service(edit rng)
-  command = "drop {name}"
-  column = @services.find(name) else return no_service(command, name)
-  if not @lines[column].is_empty() {
-    return Exchange { command, reply: "error busy {name} still has events" }
-  }
+fn Model.drop_service(edit self, name: Text) -> Text {
+  column = @services.find(name) else return no_service(name)
+  if not @lines[column].is_empty() { return "error busy {name} still has events" }
 
   @services.remove(column)
   @lines.remove(column)
   @in_order.retain(((from, to)) => from != name and to != name)
-  Exchange { command }
+  "ok"
 }
 
-fn Model.merge(edit self, service: Text, into: Text, by_row: [Int]) -> Exchange {
-  command = "merge {service} {into}"
-  gone = @services.find(service) else return no_service(command, service)
-  kept = @services.find(into) else return no_service(command, into)
-  if gone == kept {
-    return Exchange { command, reply: "error itself name two different services" }
-  }
+fn Model.merge(edit self, service: Text, into: Text, by_row: [Int]) -> Text {
+  gone = @services.find(service) else return no_service(service)
+  kept = @services.find(into) else return no_service(into)
+  if gone == kept { return "error itself name two different services" }
 
   was_flagged = @flagged(by_row)
   @lines[kept] = by_row.filter(id => @lines[gone].has(id) or @lines[kept].has(id))
@@ -283,87 +250,323 @@ fn Model.merge(edit self, service: Text, into: Text, by_row: [Int]) -> Exchange 
 
   is_flagged = @flagged(by_row)
   lost = was_flagged.filter(pair => not is_flagged.has(pair)).map(((a, b)) => "{a} {b}")
-  if lost.is_empty() { return Exchange { command } }
-  Exchange { command, reply: "ok unflagged {lost.size}: {lost.first_items(10).join(", ")}" }
+  if lost.is_empty() { return "ok" }
+  "ok unflagged {lost.size}: {lost.first_items(10).join(", ")}"
 }
 
-// Each pair that's a race or a hazard, as it's drawn from the top down.
-fn Model.flagged(self, by_row: [Int]) -> List<(Int, Int)> {
-  warned = Set.of((@races() + @hazards()).flat_map(((a, b, _)) => [(a, b), (b, a)]))
-  var pairs = List<(Int, Int)>()
-  for row, a in by_row {
-    for b in by_row[row + 1..] {
-      if warned.has((a, b)) { pairs.push((a, b)) }
-    }
+// A place on a line, with `index` events above it.
+data Gap { line: Int, index: Int }
+
+fn Model.add_step(edit self, gap: Gap, label: Str) -> Text {
+  id = @next_id
+  @lines[gap.line].insert(gap.index, id)
+  @labels[id] = label
+  @next_id += 1
+  "ok {id}"
+}
+
+fn Model.add_arrow(edit self, from: Gap, to: Gap, label: Str) -> Text {
+  (send, receive) = (@next_id, @next_id + 1)
+  @lines[from.line].insert(from.index, send)
+  shift = if to.line == from.line and to.index >= from.index { 1 } else { 0 }
+  @lines[to.line].insert(to.index + shift, receive)
+  @arrows.add((send, receive))
+  @labels[send] = label
+  @next_id += 2
+  "ok {send} {receive}"
+}
+
+fn Model.take_off_line(edit self, id: Int) {
+  for edit line in @lines { line.retain(other => other != id) }
+}
+
+// The gap's index doesn't count the event that's moving.
+fn Model.move(edit self, id: Int, gap: Gap) -> Text {
+  @take_off_line(id)
+  @lines[gap.line].insert(gap.index, id)
+  "ok"
+}
+
+fn Model.relabel(edit self, id: Int, label: Str) -> Text {
+  @labels[id] = label
+  "ok"
+}
+
+fn Model.remove(edit self, id: Int) -> Text {
+  @take_off_line(id)
+  for (send, receive) in @arrows.keys() {
+    if id != send and id != receive { continue }
+    for end in [send, receive] { @take_off_line(end) }
+    @arrows.swap_remove((send, receive))
   }
 
-  pairs
+  "ok"
 }
 
-fn Model.send_of(self, id: Int) -> Int? {
-  @arrows.keys().first_where(((_, receive)) => receive == id).map(((send, _)) => send)
+fn Model.add_reads(edit self, id: Int, names: [Text]) -> Text {
+  for name in names { @reads.add((id, name)) }
+  "ok"
 }
+
+fn Model.add_writes(edit self, id: Int, names: [Text]) -> Text {
+  for name in names { @writes.add((id, name)) }
+  "ok"
+}
+
+fn Model.clear(edit self, id: Int, name: Text) -> Text {
+  @reads.swap_remove((id, name))
+  @writes.swap_remove((id, name))
+  "ok"
+}
+
+fn Model.hold(edit self, id: Int, is_on: Bool) -> Text {
+  if @send_of(id) is none { return "error kind event {id} isn't a receive" }
+
+  _ = if is_on { @held.add(id) } else { @held.swap_remove(id) }
+  "ok"
+}
+
+fn Model.fifo(edit self, from: Text, to: Text, is_on: Bool) -> Text {
+  for name in [from, to] {
+    if not @services.has(name) { return no_service(name) }
+  }
+
+  _ = if is_on { @in_order.add((from, to)) } else { @in_order.swap_remove((from, to)) }
+  "ok"
+}
+
+// ## Random edits
+
+// A command, and the reply that it should get unless it makes a cycle or an overtake.
+data Exchange { command: Text, reply: Text }
+
+// Picks one of the choices, each as often as the weight beside it says.
+fn weighted<T: Copy>(choices: [(T, Int)], edit rng: random.Rng) -> T {
+  var left = rng.below(choices.sum(((_, weight)) => weight))
+  for (choice, weight) in choices {
+    if left < weight { return choice }
+    left -= weight
+  }
+
+  panic("the draw is below the sum of the weights")
+}
+
+type AnyEdit = service | drop | stale | hold | fifo | merge | event
+
+const any_edits: List<(AnyEdit, Int)> = [
+  (:service, 1),
+  (:drop, 1),
+  (:stale, 1),
+  (:hold, 1),
+  (:fifo, 1),
+  (:merge, 1),
+  (:event, 9),
+]
+
+// `by_row` has the IDs as they're drawn, which only a merge needs.
+fn any_edit(edit model: Model, by_row: [Int], edit rng: random.Rng) -> Exchange {
+  if model.services.is_empty() { return add_service(edit model, edit rng) }
+  match weighted(any_edits, edit rng) {
+    :service => add_service(edit model, edit rng)
+    :drop => drop_service(edit model, edit rng)
+    :stale => stale_edit(model, edit rng)
+    :hold => hold(edit model, edit rng)
+    :fifo => fifo(edit model, edit rng)
+    :merge => merge(edit model, by_row, edit rng)
+    :event => event_edit(edit model, edit rng)
+  }
+}
+
+// The edits that crowd a few lines with messages and cures.
+type BusyEdit = arrow | hold | fifo | event
+
+fn busy_edit(edit model: Model, mix: [(BusyEdit, Int)], edit rng: random.Rng) -> Exchange {
+  match weighted(mix, edit rng) {
+    :arrow => add_arrow(edit model, edit rng)
+    :hold => hold(edit model, edit rng)
+    :fifo => fifo(edit model, edit rng)
+    :event => event_edit(edit model, edit rng)
+  }
+}
+
+type EventEdit = arrow | step | move | remove | clear | read | write | label
+
+const event_edits: List<(EventEdit, Int)> = [
+  (:arrow, 3),
+  (:step, 1),
+  (:move, 3),
+  (:remove, 1),
+  (:clear, 1),
+  (:read, 2),
+  (:write, 2),
+  (:label, 1),
+]
+
+fn event_edit(edit model: Model, edit rng: random.Rng) -> Exchange {
+  id = rng.choice(model.ids()) else return add_arrow(edit model, edit rng)
+  names = List.filled_by(1 + rng.below(2), _ => data_names[rng.below(data_names.size)])
+  match weighted(event_edits, edit rng) {
+    :arrow => add_arrow(edit model, edit rng)
+    :step => add_step(edit model, "use {names[0]}", edit rng)
+    :move => move(edit model, id, edit rng)
+    :remove => remove(edit model, id)
+    :clear if model.touches(id, names[0]) => clear(edit model, id, names[0])
+    :clear | :read => add_reads(edit model, id, names)
+    :write => add_writes(edit model, id, names)
+    :label => relabel(edit model, id, "about {names[0]}")
+  }
+}
+
+// ## Services
+
+fn random_service(edit rng: random.Rng) -> Text { service_names[rng.below(service_names.size)] }
+
+fn add_service(edit model: Model, edit rng: random.Rng) -> Exchange {
+  (name, neighbor) = (random_service(edit rng), random_service(edit rng))
+  if rng.below(2) == 0 {
+    return Exchange { command: "service {name}", reply: model.add_service(name, none) }
+  }
+
+  Exchange { command: "service {name} before {neighbor}", reply: model.add_service(name, neighbor) }
+}
+
+fn drop_service(edit model: Model, edit rng: random.Rng) -> Exchange {
+  name = random_service(edit rng)
+  Exchange { command: "drop {name}", reply: model.drop_service(name) }
+}
+
+fn merge(edit model: Model, by_row: [Int], edit rng: random.Rng) -> Exchange {
+  (service, into) = (random_service(edit rng), random_service(edit rng))
+  Exchange { command: "merge {service} {into}", reply: model.merge(service, into, by_row) }
+}
+
+// ## Events
+
+// A gap, and one of the ways to name it.
+data Spot { gap: Gap, word: Text }
+
+fn random_spot(model: Model, edit rng: random.Rng) -> Spot {
+  line = rng.below(model.services.size)
+  spot_on(model, line, edit rng)
+}
+
+fn spot_on(model: Model, line: Int, edit rng: random.Rng) -> Spot {
+  ids = model.lines[line]
+  index = rng.below(ids.size + 1)
+  word = if index > 0 and rng.below(2) == 0 {
+    "after:{ids[index - 1]}"
+  } else if index < ids.size {
+    "before:{ids[index]}"
+  } else {
+    model.services[line]
+  }
+
+  Spot { gap: Gap { line, index }, word }
+}
+
+fn add_step(edit model: Model, label: Str, edit rng: random.Rng) -> Exchange {
+  spot = random_spot(model, edit rng)
+  Exchange { command: "step {spot.word} {label}", reply: model.add_step(spot.gap, label) }
+}
+
+fn add_arrow(edit model: Model, edit rng: random.Rng) -> Exchange {
+  // The rules about channels only apply where several messages share one.
+  (from, to) = if rng.below(2) == 0 and rng.choice(model.arrows.keys()) is some((send, receive)) {
+    (
+      spot_on(model, model.line_of(send), edit rng),
+      spot_on(model, model.line_of(receive), edit rng),
+    )
+  } else {
+    (random_spot(model, edit rng), random_spot(model, edit rng))
+  }
+
+  reply = model.add_arrow(from.gap, to.gap, "call")
+  Exchange { command: "arrow {from.word} {to.word} call", reply }
+}
+
+fn move(edit model: Model, id: Int, edit rng: random.Rng) -> Exchange {
+  var others = copy model
+  others.take_off_line(id)
+  spot = random_spot(others, edit rng)
+  Exchange { command: "move {id} {spot.word}", reply: model.move(id, spot.gap) }
+}
+
+fn relabel(edit model: Model, id: Int, label: Str) -> Exchange {
+  Exchange { command: "label {id} {label}", reply: model.relabel(id, label) }
+}
+
+fn remove(edit model: Model, id: Int) -> Exchange {
+  Exchange { command: "remove {id}", reply: model.remove(id) }
+}
+
+// ## Reads and writes
+
+fn add_reads(edit model: Model, id: Int, names: [Text]) -> Exchange {
+  Exchange { command: "read {id} {names.join(" ")}", reply: model.add_reads(id, names) }
+}
+
+fn add_writes(edit model: Model, id: Int, names: [Text]) -> Exchange {
+  Exchange { command: "write {id} {names.join(" ")}", reply: model.add_writes(id, names) }
+}
+
+fn clear(edit model: Model, id: Int, name: Text) -> Exchange {
+  Exchange { command: "clear {id} {name}", reply: model.clear(id, name) }
+}
+
+// ## The cures for hazards
 
 fn random_switch(edit rng: random.Rng) -> Text {
   if rng.below(3) == 0 { "off" } else { "on" }
 }
 
-fn Model.hold(edit self, edit rng: random.Rng) -> Exchange {
-  id = rng.choice(@ids()) else return @add_arrow(edit rng)
+fn hold(edit model: Model, edit rng: random.Rng) -> Exchange {
+  id = rng.choice(model.ids()) else return add_arrow(edit model, edit rng)
   switch = random_switch(edit rng)
-  command = "hold {id} {switch}"
-  if @send_of(id) is none {
-    return Exchange { command, reply: "error kind event {id} isn't a receive" }
-  }
-
-  _ = if switch == "on" { @held.add(id) } else { @held.swap_remove(id) }
-  Exchange { command }
+  Exchange { command: "hold {id} {switch}", reply: model.hold(id, switch == "on") }
 }
 
 // Mostly it picks a channel that has messages.
-fn Model.fifo(edit self, edit rng: random.Rng) -> Exchange {
-  (from, to) = if rng.below(4) > 0 and rng.choice(@arrows.keys()) is some(arrow) {
-    @channel_of(arrow)
+fn fifo(edit model: Model, edit rng: random.Rng) -> Exchange {
+  (from, to) = if rng.below(4) > 0 and rng.choice(model.arrows.keys()) is some(arrow) {
+    model.channel_of(arrow)
   } else {
     (random_service(edit rng), random_service(edit rng))
   }
 
   switch = random_switch(edit rng)
-  command = "fifo {from} {to} {switch}"
-  for name in [from, to] {
-    if not @services.has(name) { return no_service(command, name) }
-  }
-
-  _ = if switch == "on" { @in_order.add((from, to)) } else { @in_order.swap_remove((from, to)) }
-  Exchange { command }
+  Exchange { command: "fifo {from} {to} {switch}", reply: model.fifo(from, to, switch == "on") }
 }
 
-// An edit that names a service or an event that has been removed, or was never there.
-fn Model.stale_edit(self, edit rng: random.Rng) -> Exchange {
-  service = random_service(edit rng)
-  if not @services.has(service) { return no_service(@command_at(service, edit rng), service) }
+// ## Edits that name what isn't there
 
-  gone = List.filled_by(@next_id + 1, id => id).filter(id => not @ids().has(id))
+// It names a service or an event that has been removed, or was never there.
+fn stale_edit(model: Model, edit rng: random.Rng) -> Exchange {
+  service = random_service(edit rng)
+  if not model.services.has(service) {
+    return Exchange { command: command_at(model, service, edit rng), reply: no_service(service) }
+  }
+
+  gone = List.filled_by(model.next_id + 1, id => id).filter(id => not model.ids().has(id))
   id = gone[rng.below(gone.size)]
   command = match rng.below(9) {
-    0 => "move {id} {@random_spot(edit rng).word}"
+    0 => "move {id} {random_spot(model, edit rng).word}"
     1 => "remove {id}"
     2 => "label {id} late"
     3 => "read {id} x"
     4 => "write {id} x"
     5 => "clear {id} x"
     6 => "hold {id} on"
-    7 => @command_at("before:{id}", edit rng)
-    else => @command_at("after:{id}", edit rng)
+    7 => command_at(model, "before:{id}", edit rng)
+    else => command_at(model, "after:{id}", edit rng)
   }
 
   Exchange { command, reply: "error missing there's no event {id}" }
 }
 
 // A command that has this place, and whose other arguments are in the diagram.
-fn Model.command_at(self, place: Str, edit rng: random.Rng) -> Text {
-  other = @random_spot(edit rng).word
-  moved = rng.choice(@ids())
+fn command_at(model: Model, place: Str, edit rng: random.Rng) -> Text {
+  other = random_spot(model, edit rng).word
+  moved = rng.choice(model.ids())
   match rng.below(4) {
     0 => "arrow {place} {other}"
     1 => "arrow {other} {place}"
@@ -372,72 +575,7 @@ fn Model.command_at(self, place: Str, edit rng: random.Rng) -> Text {
   }
 }
 
-fn Model.edit_events(edit self, edit rng: random.Rng) -> Exchange {
-  id = rng.choice(@ids()) else return @add_arrow(edit rng)
-  names = List.filled_by(1 + rng.below(2), _ => data_names[rng.below(data_names.size)])
-  name = names[0]
-  match rng.below(14) {
-    0..=2 => @add_arrow(edit rng)
-    3 => {
-      spot = @random_spot(edit rng)
-      @lines[spot.line].insert(spot.index, @next_id)
-      @labels[@next_id] = "use {name}"
-      @next_id += 1
-      Exchange { command: "step {spot.word} use {name}", reply: "ok {@next_id - 1}" }
-    }
-    4..=6 => {
-      @take_off_line(id)
-      spot = @random_spot(edit rng)
-      @lines[spot.line].insert(spot.index, id)
-      Exchange { command: "move {id} {spot.word}" }
-    }
-    7 => {
-      @take_off_line(id)
-      for (send, receive) in @arrows.keys() {
-        if id != send and id != receive { continue }
-        for end in [send, receive] { @take_off_line(end) }
-        @arrows.swap_remove((send, receive))
-      }
-
-      Exchange { command: "remove {id}" }
-    }
-    8 if @reads.has((id, name)) or @writes.has((id, name)) => {
-      @reads.swap_remove((id, name))
-      @writes.swap_remove((id, name))
-      Exchange { command: "clear {id} {name}" }
-    }
-    8..=10 => {
-      for marked in names { @reads.add((id, marked)) }
-      Exchange { command: "read {id} {names.join(" ")}" }
-    }
-    11..=12 => {
-      for marked in names { @writes.add((id, marked)) }
-      Exchange { command: "write {id} {names.join(" ")}" }
-    }
-    else => {
-      @labels[id] = "about {name}"
-      Exchange { command: "label {id} about {name}" }
-    }
-  }
-}
-
-fn Model.add_arrow(edit self, edit rng: random.Rng) -> Exchange {
-  // The rules about channels only apply where several messages share one.
-  (from, to) = if rng.below(2) == 0 and rng.choice(@arrows.keys()) is some(other) {
-    (@spot_on(@line_of(other.0), edit rng), @spot_on(@line_of(other.1), edit rng))
-  } else {
-    (@random_spot(edit rng), @random_spot(edit rng))
-  }
-
-  (send, receive) = (@next_id, @next_id + 1)
-  @lines[from.line].insert(from.index, send)
-  shift = if to.line == from.line and to.index >= from.index { 1 } else { 0 }
-  @lines[to.line].insert(to.index + shift, receive)
-  @arrows.add((send, receive))
-  @labels[send] = "call"
-  @next_id += 2
-  Exchange { command: "arrow {from.word} {to.word} call", reply: "ok {send} {receive}" }
-}
+// ## Reading views and replies
 
 fn number(word: Str) -> Int { word.to_int() else panic("not a number: {word}") }
 
@@ -669,6 +807,10 @@ fn kind_of(command: Str, reply: Str) -> Text {
   "{command.cut(' ').0} {reply.trim_prefix("error ").cut(' ').0}"
 }
 
+fn empty_lines(services: [Text]) -> State {
+  drawn(services.map(name => "service {name}").join("; "))
+}
+
 const kinds_to_reach: List<Text> = [
   "service ok", "service exists", "service missing", "drop ok", "drop busy", "drop missing",
   "step missing", "arrow missing", "arrow cycle", "move missing", "move cycle", "remove missing",
@@ -682,12 +824,12 @@ const kinds_to_reach: List<Text> = [
 test "random edits agree with the model" {
   var seen = Map<Text, Int>(), rounds_with_races = 0
   for seed in 0..120 {
-    var rng = random.new(seed), model = Model {}
-    var state = drawn("service a; service b; service c; service d")
+    var rng = random.new(seed), model = Model(["a", "b", "c", "d"])
+    var state = empty_lines(model.services)
     for _ in 0..100 {
       var edited = copy model
       rows_before = ids_by_row(state)
-      exchange = edited.random_edit(rows_before, edit rng)
+      exchange = any_edit(edit edited, rows_before, edit rng)
       reply = run(edit state, exchange.command)
       seen.increment(kind_of(exchange.command, reply))
       if edited.order().any(((a, b)) => a == b) {
@@ -731,6 +873,22 @@ test "random edits agree with the model" {
   expect kinds_to_reach.filter(kind => (seen.get(kind) else 0) < 20) == []
 }
 
+// Tries this many random edits, and keeps the model in step with those that are accepted.
+fn make_busy(
+  edit model: Model,
+  edit state: State,
+  tries: Int,
+  mix: [(BusyEdit, Int)],
+  edit rng: random.Rng,
+) {
+  for _ in 0..tries {
+    var edited = copy model
+    exchange = busy_edit(edit edited, mix, edit rng)
+    if run(edit state, exchange.command).starts_with("ok") { model = edited }
+    expect model.overtakes() == []
+  }
+}
+
 fn write_everywhere(edit model: Model, edit state: State) {
   for id in model.ids() {
     model.writes.add((id, "x"))
@@ -740,23 +898,12 @@ fn write_everywhere(edit model: Model, edit state: State) {
 
 // Among edits of every kind, few pairs get as far as the cures. Here every event writes one name.
 test "hazards and their cures agree with the model on three busy lines" {
+  mix: List<(BusyEdit, Int)> = [(:arrow, 2), (:hold, 2), (:fifo, 1), (:event, 1)]
   var seen = Map<Text, Int>()
   for seed in 0..160 {
-    var rng = random.new(seed), model = Model { services: ["a", "b", "c"], lines: [[], [], []] }
-    var state = drawn("service a; service b; service c")
-    for _ in 0..90 {
-      var edited = copy model
-      exchange = match rng.below(6) {
-        0..=1 => edited.add_arrow(edit rng)
-        2..=3 => edited.hold(edit rng)
-        4 => edited.fifo(edit rng)
-        else => edited.edit_events(edit rng)
-      }
-
-      if run(edit state, exchange.command).starts_with("ok") { model = edited }
-      expect model.overtakes() == []
-    }
-
+    var rng = random.new(seed), model = Model(["a", "b", "c"])
+    var state = empty_lines(model.services)
+    make_busy(edit model, edit state, 90, mix, edit rng)
     write_everywhere(edit model, edit state)
     expect_same_layout(model, run(edit state, "layout"))
     for line in model.lines {
@@ -785,22 +932,12 @@ test "hazards and their cures agree with the model on three busy lines" {
 
 // Among edits of every kind, few merges meet crossing messages. Here each pair of lines is tried.
 test "merges agree with the model on four busy lines, and keep every row and every order" {
+  mix: List<(BusyEdit, Int)> = [(:arrow, 1), (:hold, 1), (:fifo, 1), (:event, 5)]
   var seen = Map<Text, Int>()
   for seed in 0..80 {
-    var rng = random.new(seed), model = Model {}
-    var state = drawn("service a; service b; service c; service d")
-    for _ in 0..40 {
-      var edited = copy model
-      exchange = match rng.below(8) {
-        0 => edited.add_arrow(edit rng)
-        1 => edited.hold(edit rng)
-        2 => edited.fifo(edit rng)
-        else => edited.edit_events(edit rng)
-      }
-
-      if run(edit state, exchange.command).starts_with("ok") { model = edited }
-    }
-
+    var rng = random.new(seed), model = Model(["a", "b", "c", "d"])
+    var state = empty_lines(model.services)
+    make_busy(edit model, edit state, 40, mix, edit rng)
     expect_right_merges(model, state, edit seen)
     write_everywhere(edit model, edit state)
     expect_right_merges(model, state, edit seen)
@@ -827,10 +964,10 @@ fn expect_right_merges(model: Model, state: State, edit seen: Map<Text, Int>) {
 // Returns the reply that it got.
 fn expect_right_merge(model: Model, before: State, service: Text, into: Text) -> Text {
   var merged = copy model, state = copy before
-  exchange = merged.merge(service, into, ids_by_row(before))
-  reply = run(edit state, exchange.command)
+  expected = merged.merge(service, into, ids_by_row(before))
+  reply = run(edit state, "merge {service} {into}")
   if merged.overtakes().is_empty() {
-    expect reply == exchange.reply
+    expect reply == expected
     expect ids_by_row(state) == ids_by_row(before)
     expect_same_layout(merged, run(edit state, "layout"))
     expect_same_picture(merged, run(edit state, "picture"))
