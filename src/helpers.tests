@@ -55,3 +55,5 @@ pub fn flagged_after(edit state: State, edits: Str) -> Text {
 
 // The events from the top row down, as in "1@web 2@cart".
 pub fn rows(state: State) -> Text { state.diagram.events.map(event => event.tag()).join(" ") }
+
+pub fn ids_by_row(state: State) -> List<Int> { state.diagram.events.map(event => Int(event.id)) }
