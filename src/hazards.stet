@@ -6,7 +6,8 @@ import ./diagram { Diagram }
 import ./event { is_arrow }
 import ./names { Name }
 import ./order
-import ./races { conflict_on, is_top_down, Pair }
+import ./pairs { conflict_on, is_listed_before, is_top_down, Pair }
+import ./races
 import ./waits { is_trigger, waits_directly, waits_for }
 
 // ## The rules, as README.md puts them
@@ -62,15 +63,14 @@ pub fn find(diagram: Diagram) -> List<Pair> {
     for lower in upper + 1..events.size {
       invariant every pair: Pair {
         hazards.has(pair)
-          == (races.is_listed_before(pair, upper, lower)
-            and is_hazard(diagram, pair.upper, pair.lower))
+          == (is_listed_before(pair, upper, lower) and is_hazard(diagram, pair.upper, pair.lower))
       }
 
       invariant is_top_down(hazards)
 
       proof order.is_exact(followers, lower)
       if not followers.has(lower) or awaited[lower].has(upper) { continue }
-      if not races.contested(event, events[lower]).is_empty() {
+      if not pairs.contested(event, events[lower]).is_empty() {
         hazards.push(Pair { upper, lower })
       }
     }
@@ -91,7 +91,7 @@ pub fn cause(diagram: Diagram, upper: Size, lower: Size) -> Size? {
   }
 
   events = diagram.events
-  if races.contested(events[upper], events[lower]).is_empty() { return none }
+  if pairs.contested(events[upper], events[lower]).is_empty() { return none }
 
   followers = order.followers(events, upper)
   awaited = waits.by_row(diagram)

@@ -4,7 +4,8 @@ import ./channels
 import ./diagram { Diagram }
 import ./event { Event, is_arrow }
 import ./hazards
-import ./races { Pair }
+import ./pairs { Pair }
+import ./races
 
 const min_spacing = 10  // between two services' lines
 const lane_margin = 3   // between a line and the nearest lane, with room for an arrowhead
@@ -183,7 +184,7 @@ fn race_list(events: [Event], found: [Pair]) -> Text {
   for race in found {
     upper = events[race.upper]
     lower = events[race.lower]
-    text.add("✗ {upper.id} and {lower.id} race on {races.contested(upper, lower).join(", ")}\n")
+    text.add("✗ {upper.id} and {lower.id} race on {pairs.contested(upper, lower).join(", ")}\n")
   }
 
   text
@@ -195,7 +196,7 @@ fn hazard_list(events: [Event], swaps: [Pair]) -> Text {
     upper = events[hazard.upper]
     lower = events[hazard.lower]
     text.add(
-      "! {upper.id} and {lower.id} could swap on {races.contested(upper, lower).join(", ")}\n"
+      "! {upper.id} and {lower.id} could swap on {pairs.contested(upper, lower).join(", ")}\n"
     )
   }
 

@@ -6,8 +6,9 @@ import ./event { EventId }
 import ./hazards
 import ./names { Name, names_differ }
 import ./order
+import ./pairs { conflict_on, Pair }
 import ./protocol { Command, Query }
-import ./races { conflict_on, is_race, Pair }
+import ./races { is_race }
 import ./refusal { Refusal }
 
 pub fn answer(diagram: Diagram, query: Query) -> Text fails Refusal {
@@ -85,7 +86,7 @@ fn verdict(diagram: Diagram, a: Size, b: Size) -> Verdict {
   proof chains.chains_go_down(diagram.events, lower, upper)
   if order.chain(diagram.events, upper, lower) is some(chain) { return :ordered(chain) }
 
-  contested = races.contested(diagram.events[upper], diagram.events[lower])
+  contested = pairs.contested(diagram.events[upper], diagram.events[lower])
   if contested.is_empty() { :unordered } else { :race(contested) }
 }
 

@@ -3,17 +3,9 @@ import ./chains { arrows_point_down, comes_before }
 import ./event { Event, marks_differ }
 import ./names { Name, names_differ }
 import ./order
+import ./pairs { conflict_on, is_top_down, Pair }
 
-// The rows of two events, with the higher one first.
-pub data Pair { upper: Size, lower: Size }
-
-// These two restate SPEC.md's rule, and share nothing with the code below.
-pub spec fn conflict_on(a: Event, b: Event, name: Name) -> Bool {
-  (a.reads.has(name) or a.writes.has(name))
-    and (b.reads.has(name) or b.writes.has(name))
-    and (a.writes.has(name) or b.writes.has(name))
-}
-
+// This restates SPEC.md's rule, and shares nothing with the code below.
 pub spec fn is_race(events: [Event], a: Size, b: Size) -> Bool {
   a < events.size
     and b < events.size
@@ -49,7 +41,7 @@ pub fn find(events: [Event]) -> List<Pair> {
 
       proof order.is_exact(followers, lower)
       proof chains.chains_go_down(events, lower, upper)
-      if not followers.has(lower) and not contested(event, events[lower]).is_empty() {
+      if not followers.has(lower) and not pairs.contested(event, events[lower]).is_empty() {
         races.push(Pair { upper, lower })
       }
     }
@@ -77,27 +69,4 @@ pub spec fn lists_all(events: [Event], races: [Pair], end: Size) -> Bool {
       if is_race(events, upper, lower) { races.has(Pair { upper, lower }) }
     }
   }
-}
-
-// The order is strict, so no pair is there twice.
-pub spec fn is_top_down(pairs: [Pair]) -> Bool {
-  every later in 0..pairs.size {
-    every earlier in 0..later {
-      is_listed_before(pairs[earlier], pairs[later].upper, pairs[later].lower)
-    }
-  }
-}
-
-pub spec fn is_listed_before(pair: Pair, upper: Int, lower: Int) -> Bool {
-  pair.upper < upper or (pair.upper == upper and pair.lower < lower)
-}
-
-// The data that both events touch and at least one writes.
-pub fn contested(a: Event, b: Event) -> List<Name> {
-  claim every name: Name { result.has(name) == conflict_on(a, b, name) }
-  claim result.is_empty() != any name: Name { conflict_on(a, b, name) }
-  claim if marks_differ(a) { names_differ(result) }
-
-  a.writes.filter(name => b.touches(name))
-    + a.reads.filter(name => b.writes.has(name) and not a.writes.has(name))
 }

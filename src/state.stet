@@ -55,10 +55,10 @@ fn merge_reply(before: Diagram, after: Diagram) -> Text {
   proved require warnings.touch_alike(before, after)
   claim has_count(result, warnings.unflagged(before, after).size)
 
-  pairs = warnings.unflagged(before, after)
-  if pairs.is_empty() { return "ok\n" }
+  unflagged = warnings.unflagged(before, after)
+  if unflagged.is_empty() { return "ok\n" }
 
-  listed = pairs.first_items(max_listed_pairs)
+  listed = unflagged.first_items(max_listed_pairs)
     .map(pair => "{after.events[pair.upper].id} {after.events[pair.lower].id}")
-  "ok unflagged {pairs.size}: {listed.join(", ")}\n"
+  "ok unflagged {unflagged.size}: {listed.join(", ")}\n"
 }

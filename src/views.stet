@@ -2,6 +2,7 @@
 import ./channels
 import ./diagram { Diagram }
 import ./hazards
+import ./pairs
 import ./picture
 import ./protocol { View }
 import ./races
@@ -23,7 +24,7 @@ fn race_lines(diagram: Diagram) -> Text {
   for race in races.find(events) {
     upper = events[race.upper]
     lower = events[race.lower]
-    text.add("race {upper.id} {lower.id} {races.contested(upper, lower).join(" ")}\n")
+    text.add("race {upper.id} {lower.id} {pairs.contested(upper, lower).join(" ")}\n")
   }
 
   text
@@ -34,7 +35,7 @@ fn hazard_lines(diagram: Diagram) -> Text {
   for hazard in hazards.find(diagram) {
     upper = diagram.events[hazard.upper]
     lower = diagram.events[hazard.lower]
-    text.add("hazard {upper.id} {lower.id} {races.contested(upper, lower).join(" ")}\n")
+    text.add("hazard {upper.id} {lower.id} {pairs.contested(upper, lower).join(" ")}\n")
   }
 
   text

@@ -3,7 +3,8 @@ import ./chains
 import ./diagram { Diagram }
 import ./hazards { is_hazard }
 import ./names { Name }
-import ./races { conflict_on, is_race, is_top_down, Pair }
+import ./pairs { conflict_on, is_listed_before, is_top_down, Pair }
+import ./races { is_race }
 import ./waits
 
 pub spec fn is_flagged(diagram: Diagram, pair: Pair) -> Bool {
@@ -31,27 +32,27 @@ pub fn unflagged(before: Diagram, after: Diagram) -> List<Pair> {
   claim is_top_down(result)
 
   (was_awaited, is_awaited) = (waits.by_row(before), waits.by_row(after))
-  var pairs = List<Pair>()
+  var lost = List<Pair>()
   for upper, event in before.events {
     for lower in upper + 1..before.events.size {
       invariant every pair: Pair {
-        pairs.has(pair)
-          == (races.is_listed_before(pair, upper, lower) and is_unflagged(before, after, pair))
+        lost.has(pair)
+          == (is_listed_before(pair, upper, lower) and is_unflagged(before, after, pair))
       }
 
-      invariant is_top_down(pairs)
+      invariant is_top_down(lost)
 
       // In both diagrams, two events that contest some data are flagged unless one waits.
       proof is_flagged_unless_it_waits(before, Pair { upper, lower })
       proof is_flagged_unless_it_waits(after, Pair { upper, lower })
       if was_awaited[lower].has(upper) or not is_awaited[lower].has(upper) { continue }
-      if not races.contested(event, before.events[lower]).is_empty() {
-        pairs.push(Pair { upper, lower })
+      if not pairs.contested(event, before.events[lower]).is_empty() {
+        lost.push(Pair { upper, lower })
       }
     }
   }
 
-  pairs
+  lost
 }
 
 proof fn is_flagged_unless_it_waits(diagram: Diagram, pair: Pair) {

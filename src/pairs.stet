@@ -1,0 +1,36 @@
+// What races and hazards have in common. Each is a pair of events that contest some data.
+import ./event { Event, marks_differ }
+import ./names { Name, names_differ }
+
+// The rows of two events, with the higher one first.
+pub data Pair { upper: Size, lower: Size }
+
+// The order is strict, so no pair is there twice.
+pub spec fn is_top_down(pairs: [Pair]) -> Bool {
+  every later in 0..pairs.size {
+    every earlier in 0..later {
+      is_listed_before(pairs[earlier], pairs[later].upper, pairs[later].lower)
+    }
+  }
+}
+
+pub spec fn is_listed_before(pair: Pair, upper: Int, lower: Int) -> Bool {
+  pair.upper < upper or (pair.upper == upper and pair.lower < lower)
+}
+
+// This restates SPEC.md's words, and shares nothing with the code below.
+pub spec fn conflict_on(a: Event, b: Event, name: Name) -> Bool {
+  (a.reads.has(name) or a.writes.has(name))
+    and (b.reads.has(name) or b.writes.has(name))
+    and (a.writes.has(name) or b.writes.has(name))
+}
+
+// The data that both events touch and at least one writes.
+pub fn contested(a: Event, b: Event) -> List<Name> {
+  claim every name: Name { result.has(name) == conflict_on(a, b, name) }
+  claim result.is_empty() != any name: Name { conflict_on(a, b, name) }
+  claim if marks_differ(a) { names_differ(result) }
+
+  a.writes.filter(name => b.touches(name))
+    + a.reads.filter(name => b.writes.has(name) and not a.writes.has(name))
+}
