@@ -76,12 +76,12 @@ pub fn expect_same_picture(model: Model, picture: Str) {
   }
 
   for row in rows {
-    is_racing = races.any(((a, b, _)) => a == row.id or b == row.id)
-    is_swapping = hazards.any(((a, b, _)) => a == row.id or b == row.id)
-    expect (row.cells[row.dot] == '✗') == is_racing
-    expect (row.cells[row.dot] == '!') == (is_swapping and not is_racing)
+    is_in_race = races.any(((a, b, _)) => a == row.id or b == row.id)
+    is_in_hazard = hazards.any(((a, b, _)) => a == row.id or b == row.id)
+    expect (row.cells[row.dot] == '✗') == is_in_race
+    expect (row.cells[row.dot] == '!') == (is_in_hazard and not is_in_race)
     expect row.caption.replace("y, x", "x, y")
-      == expected_caption(model, row.id, is_racing, is_swapping)
+      == expected_caption(model, row.id, is_in_race, is_in_hazard)
   }
 
   expect follow_arrows(heading, rows) == model.arrows.keys().sorted()
@@ -99,7 +99,7 @@ pub fn expect_same_picture(model: Model, picture: Str) {
   }
 }
 
-fn expected_caption(model: Model, id: Int, is_racing: Bool, is_swapping: Bool) -> Text {
+fn expected_caption(model: Model, id: Int, is_in_race: Bool, is_in_hazard: Bool) -> Text {
   var text: Text = model.labels.get(id) else ""
   for (send, receive) in model.arrows {
     if receive == id {
@@ -111,8 +111,8 @@ fn expected_caption(model: Model, id: Int, is_racing: Bool, is_swapping: Bool) -
   writes = data_names.filter(name => model.writes.has((id, name)))
   if not reads.is_empty() { text.add(" [reads {reads.join(", ")}]") }
   if not writes.is_empty() { text.add(" [writes {writes.join(", ")}]") }
-  if is_racing { text.add(" RACE") }
-  if is_swapping { text.add(" HAZARD") }
+  if is_in_race { text.add(" RACE") }
+  if is_in_hazard { text.add(" HAZARD") }
   text.trim()
 }
 

@@ -34,3 +34,27 @@ pub fn contested(a: Event, b: Event) -> List<Name> {
   a.writes.filter(name => b.touches(name))
     + a.reads.filter(name => b.writes.has(name) and not a.writes.has(name))
 }
+
+// The rows that are in any of these pairs.
+pub fn rows_in(pairs: [Pair]) -> Set<Size> {
+  Set.of(pairs.flat_map(pair => [pair.upper, pair.lower]))
+}
+
+// The fixed words in a pair's line, as in "✗ 2 and 4 race on x, y".
+pub data Wording { start: Str, between_ids: Str, before_data: Str, between_data: Str }
+
+// Returns a line for each pair, with its two IDs and the data that it contests. It's inline so that
+// the words are constants, which speeds up the largest views.
+pub inline fn lines(events: [Event], pairs: [Pair], wording: Wording) -> Text {
+  var text = ""
+  for pair in pairs {
+    upper = events[pair.upper]
+    lower = events[pair.lower]
+    listed = contested(upper, lower).join(wording.between_data)
+    text.add(
+      "{wording.start}{upper.id}{wording.between_ids}{lower.id}{wording.before_data}{listed}\n"
+    )
+  }
+
+  text
+}

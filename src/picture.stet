@@ -4,7 +4,7 @@ import ./channels
 import ./diagram { Diagram }
 import ./event { Event, is_arrow }
 import ./hazards
-import ./pairs { Pair }
+import ./pairs { Wording }
 import ./races
 
 const min_spacing = 10  // between two services' lines
@@ -31,12 +31,10 @@ pub fn draw(diagram: Diagram) -> Text {
     canvas.draw_ends(route, columns[route.send_row], columns[route.receive_row])
   }
 
-  found = races.find(events)
-  racing = Set.of(found.flat_map(race => [race.upper, race.lower]))
-  swaps = hazards.find(diagram)
-  swapping = Set.of(swaps.flat_map(hazard => [hazard.upper, hazard.lower]))
+  (race_pairs, hazard_pairs) = (races.find(events), hazards.find(diagram))
+  (race_rows, hazard_rows) = (pairs.rows_in(race_pairs), pairs.rows_in(hazard_pairs))
   for row, column in columns {
-    canvas.cells[row][canvas.lines[column]] = dot(racing.has(row), swapping.has(row))
+    canvas.cells[row][canvas.lines[column]] = dot(race_rows.has(row), hazard_rows.has(row))
   }
 
   id_width = events.map(event => "{event.id}".size).max() else 0
@@ -44,14 +42,18 @@ pub fn draw(diagram: Diagram) -> Text {
   for row, event in events {
     var line = "{"{event.id}".pad_start(id_width)}  "
     for cell in canvas.cells[row] { line.push_char(cell) }
-    line.add(caption(events, row, racing.has(row), swapping.has(row)))
+    line.add(caption(events, row, race_rows.has(row), hazard_rows.has(row)))
     text.add("{line.trim_end()}\n")
   }
 
-  text + race_list(events, found) + hazard_list(events, swaps) + channel_list(diagram)
+  if race_pairs.is_empty() { text.add("no races\n") }
+  text
+    + pairs.lines(events, race_pairs, sentence("✗ ", " race on "))
+    + pairs.lines(events, hazard_pairs, sentence("! ", " could swap on "))
+    + channel_list(diagram)
 }
 
-table dot(is_racing: Bool, is_swapping: Bool) -> Char {
+table dot(is_in_race: Bool, is_in_hazard: Bool) -> Char {
   true  | _     => '✗'
   false | true  => '!'
   false | false => '●'
@@ -162,7 +164,7 @@ fn heading(diagram: Diagram, lines: [Size]) -> Text {
   text
 }
 
-fn caption(events: [Event], row: Size, is_racing: Bool, is_swapping: Bool) -> Text {
+fn caption(events: [Event], row: Size, is_in_race: Bool, is_in_hazard: Bool) -> Text {
   event = events[row]
   var parts = List<Text>()
   if not event.label.is_empty() { parts.push(event.label) }
@@ -172,35 +174,13 @@ fn caption(events: [Event], row: Size, is_racing: Bool, is_swapping: Bool) -> Te
 
   if not event.reads.is_empty() { parts.push("[reads {event.reads.join(", ")}]") }
   if not event.writes.is_empty() { parts.push("[writes {event.writes.join(", ")}]") }
-  if is_racing { parts.push("RACE") }
-  if is_swapping { parts.push("HAZARD") }
+  if is_in_race { parts.push("RACE") }
+  if is_in_hazard { parts.push("HAZARD") }
   parts.join(" ")
 }
 
-fn race_list(events: [Event], found: [Pair]) -> Text {
-  if found.is_empty() { return "no races\n" }
-
-  var text = ""
-  for race in found {
-    upper = events[race.upper]
-    lower = events[race.lower]
-    text.add("✗ {upper.id} and {lower.id} race on {pairs.contested(upper, lower).join(", ")}\n")
-  }
-
-  text
-}
-
-fn hazard_list(events: [Event], swaps: [Pair]) -> Text {
-  var text = ""
-  for hazard in swaps {
-    upper = events[hazard.upper]
-    lower = events[hazard.lower]
-    text.add(
-      "! {upper.id} and {lower.id} could swap on {pairs.contested(upper, lower).join(", ")}\n"
-    )
-  }
-
-  text
+fn sentence(start: Str, verb: Str) -> Wording {
+  Wording { start, between_ids: " and ", before_data: verb, between_data: ", " }
 }
 
 fn channel_list(diagram: Diagram) -> Text {

@@ -2,7 +2,7 @@
 import ./channels
 import ./diagram { Diagram }
 import ./hazards
-import ./pairs
+import ./pairs { Wording }
 import ./picture
 import ./protocol { View }
 import ./races
@@ -11,34 +11,20 @@ import ./races
 pub fn render(diagram: Diagram, view: View) -> Text {
   lines = match view {
     :picture => picture.draw(diagram)
-    :layout => layout_lines(diagram) + race_lines(diagram) + hazard_lines(diagram)
-    :races => race_lines(diagram) + hazard_lines(diagram)
+    :layout => layout_lines(diagram) + warning_lines(diagram)
+    :races => warning_lines(diagram)
   }
 
   lines + "end\n"
 }
 
-fn race_lines(diagram: Diagram) -> Text {
-  events = diagram.events
-  var text = ""
-  for race in races.find(events) {
-    upper = events[race.upper]
-    lower = events[race.lower]
-    text.add("race {upper.id} {lower.id} {pairs.contested(upper, lower).join(" ")}\n")
-  }
-
-  text
+fn warning_lines(diagram: Diagram) -> Text {
+  pairs.lines(diagram.events, races.find(diagram.events), plain("race "))
+    + pairs.lines(diagram.events, hazards.find(diagram), plain("hazard "))
 }
 
-fn hazard_lines(diagram: Diagram) -> Text {
-  var text = ""
-  for hazard in hazards.find(diagram) {
-    upper = diagram.events[hazard.upper]
-    lower = diagram.events[hazard.lower]
-    text.add("hazard {upper.id} {lower.id} {pairs.contested(upper, lower).join(" ")}\n")
-  }
-
-  text
+fn plain(start: Str) -> Wording {
+  Wording { start, between_ids: " ", before_data: " ", between_data: " " }
 }
 
 fn layout_lines(diagram: Diagram) -> Text {
