@@ -3,7 +3,7 @@ import ./chains { arrows_point_down, comes_before }
 import ./event { Event, marks_differ }
 import ./names { Name, names_differ }
 import ./order
-import ./pairs { conflict_on, is_top_down, Pair }
+import ./pairs { conflict_on, is_listed_before, is_top_down, Pair }
 
 // This restates SPEC.md's rule, and shares nothing with the code below.
 pub spec fn is_race(events: [Event], a: Size, b: Size) -> Bool {
@@ -19,12 +19,11 @@ pub spec fn is_race(events: [Event], a: Size, b: Size) -> Bool {
 pub fn find(events: [Event]) -> List<Pair> {
   proved require arrows_point_down(events)
 
-  // **Races.** Every pair that's flagged is a race, and every race is flagged.
-  claim every race in result {
-    race.upper < race.lower and is_race(events, race.upper, race.lower)
+  // **Races.** A pair is flagged exactly when it's a race.
+  claim every race: Pair {
+    result.has(race) == (race.upper < race.lower and is_race(events, race.upper, race.lower))
   }
 
-  claim lists_all(events, result, events.size)
   claim is_top_down(result)
   claim never panics
 
@@ -34,10 +33,14 @@ pub fn find(events: [Event]) -> List<Pair> {
 
     followers = order.followers(events, upper)
     for lower in upper + 1..events.size {
-      // Without this, the proof needs the longer search.
-      invariant every done in upper + 1..lower {
-        if is_race(events, upper, done) { races.has(Pair { upper, lower: done }) }
+      invariant every pair: Pair {
+        races.has(pair)
+          == (is_listed_before(pair, upper, lower)
+            and pair.upper < pair.lower
+            and is_race(events, pair.upper, pair.lower))
       }
+
+      invariant is_top_down(races)
 
       proof order.is_exact(followers, lower)
       proof chains.chains_go_down(events, lower, upper)
@@ -60,13 +63,4 @@ pub proof fn is_flagged_or_explained(events: [Event], writer: Size, user: Size, 
     == (order.chain(events, min(writer, user), max(writer, user)) is none)
 
   chains.chains_go_down(events, max(writer, user), min(writer, user))
-}
-
-// It has every race whose upper event is above `end`.
-pub spec fn lists_all(events: [Event], races: [Pair], end: Size) -> Bool {
-  every upper in 0..end {
-    every lower in upper + 1..events.size {
-      if is_race(events, upper, lower) { races.has(Pair { upper, lower }) }
-    }
-  }
 }
