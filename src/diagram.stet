@@ -191,7 +191,7 @@ fn Diagram.merge(edit self, service: Name, into: Name) {
     to: renamed(channel.to, service, into),
   }))
 
-  @check_order(events, in_order)
+  @refuse_overtake(events, in_order)
 
   _ = @services.remove(column)
   @events = events
@@ -222,7 +222,7 @@ fn Diagram.gap_at(self, place: Place) -> Gap {
 
   match place {
     :bottom_of(service) => {
-      _ = @column_of(service)
+      @refuse_missing_service(service)
       Gap { service, row: @events.size }
     }
     :before(id) => {
@@ -236,10 +236,6 @@ fn Diagram.gap_at(self, place: Place) -> Gap {
   }
 }
 
-fn Diagram.check_room_for(self, new_events: Size) {
-  if @events.size + new_events > max_events { fail Refusal.too_many(max_events, "events") }
-}
-
 fn Diagram.add_step(edit self, place: Place, label: Label) -> EventId {
   claim succeeds == edits.is_allowed(old self, :add_step(place, label))
   claim if succeeds {
@@ -247,7 +243,7 @@ fn Diagram.add_step(edit self, place: Place, label: Label) -> EventId {
   }
 
   gap = @gap_at(place)
-  @check_room_for(1)
+  @refuse_too_many_events(added: 1)
   id = EventId(@next_id)
   @events.insert(gap.row, Event { id, service: gap.service, kind: :step, label })
   @next_id += 1
@@ -266,7 +262,7 @@ fn Diagram.add_arrow(edit self, from: Place, to: Place, label: Label) -> List<Ev
 
   start = @gap_at(from)
   end = @gap_at(to)
-  @check_room_for(2)
+  @refuse_too_many_events(added: 2)
   send = Event { id: EventId(@next_id), service: start.service, kind: :send, label }
   receive = Event { id: send.receive_id(), service: end.service, kind: :receive }
 
@@ -286,7 +282,7 @@ fn Diagram.add_arrow(edit self, from: Place, to: Place, label: Label) -> List<Ev
     ids: [send.id, receive.id],
   })
 
-  @events = @with_rows_assigned(draft, receive_row)
+  @events = @assign_rows_or_refuse(draft, receive_row)
   proof edits.still_has_arrow(old @events, draft, @events, [send.id, receive.id], from, to, label)
   @next_id += 2
   [send.id, receive.id]
@@ -322,12 +318,12 @@ fn Diagram.move(edit self, id: EventId, place: Place) {
   proof edits.move_makes_draft(self, draft, from, to)
   prove edits.is_moved(@events, draft, id, place)
   proof edits.draft_decides(self, :move(id, place), edits.Outcome { events: draft, ids: [] })
-  @events = @with_rows_assigned(draft, to)
+  @events = @assign_rows_or_refuse(draft, to)
   proof edits.is_still_moved(old @events, draft, @events, id, place)
 }
 
-// Refuses a draft that has a cycle, or else one that has an overtake.
-fn Diagram.with_rows_assigned(self, draft: [Event], edited: Size) -> List<Event> {
+// Returns the draft in its new rows. Refuses one that has a cycle, or else one with an overtake.
+fn Diagram.assign_rows_or_refuse(self, draft: [Event], edited: Size) -> List<Event> {
   proved require rows.is_draft(draft, edited)
   proved require arrows_are_whole(draft)
   claim if succeeds {
@@ -344,7 +340,7 @@ fn Diagram.with_rows_assigned(self, draft: [Event], edited: Size) -> List<Event>
   claim (fails :cycle(_)) == has_cycle(draft)
 
   assigned = rows.assign(draft, edited) catch cycle {
-    fail Refusal.cycle(cycle.rows.map(row => @name_in_refusal(draft[row])))
+    fail Refusal.cycle(cycle.rows.map(row => @name_in_cycle(draft[row])))
   }
 
   prove every row in 0..assigned.size { not comes_before(assigned, row, row) } by {
@@ -354,13 +350,8 @@ fn Diagram.with_rows_assigned(self, draft: [Event], edited: Size) -> List<Event>
   proof edits.same_cycle(draft, assigned)
   proof edits.same_overtake(draft, assigned, @in_order)
   proof edits.same_overtake(assigned, draft, @in_order)
-  @check_order(assigned, @in_order)
+  @refuse_overtake(assigned, @in_order)
   assigned
-}
-
-// The events of a refused arrow never get their IDs.
-fn Diagram.name_in_refusal(self, event: Event) -> Text {
-  if Int(event.id) < @next_id { event.tag() } else { "new@{event.service}" }
 }
 
 fn Diagram.relabel(edit self, id: EventId, label: Label) {
@@ -432,27 +423,46 @@ fn Diagram.fifo(edit self, channel: Channel, is_on: Bool) {
   claim succeeds == edits.is_valid(old self, :fifo(channel, is_on))
   claim if succeeds { edits.has_channels(old self, self, :fifo(channel, is_on)) }
 
-  _ = @column_of(channel.from)
-  _ = @column_of(channel.to)
+  @refuse_missing_service(channel.from)
+  @refuse_missing_service(channel.to)
   if is_on {
-    @check_order(@events, Set.of([channel]))
+    @refuse_overtake(@events, Set.of([channel]))
     @in_order.add(channel)
   } else {
     @in_order.swap_remove(channel)
   }
 }
 
-fn Diagram.check_order(self, events: [Event], in_order: Set<Channel>) {
+// ## Refusals that several edits share
+
+fn Diagram.refuse_missing_service(self, service: Name) fails Refusal {
+  if not @services.has(service) { fail Refusal.no_such_service(service) }
+}
+
+fn Diagram.refuse_too_many_events(self, added: Size) fails Refusal {
+  if @events.size + added > max_events { fail Refusal.too_many(max_events, "events") }
+}
+
+// Takes the events as the edit would leave them, and the channels to look at.
+fn Diagram.refuse_overtake(self, events: [Event], in_order: Set<Channel>) fails Refusal {
   proved require ids_differ(events)
 
   found = channels.find_overtake(events, in_order) else return
   fail Refusal.overtake(
-    fast: @send_in_refusal(events[found.fast.send]),
-    slow: @send_in_refusal(events[found.slow.send]),
+    fast: @name_in_overtake(events[found.fast.send]),
+    slow: @name_in_overtake(events[found.slow.send]),
     channel: found.slow.channel,
   )
 }
 
-fn Diagram.send_in_refusal(self, send: Event) -> Text {
-  if Int(send.id) < @next_id { "send {send.id}" } else { "the new send" }
+fn Diagram.name_in_overtake(self, send: Event) -> Text {
+  if @is_new(send) { "the new send" } else { "send {send.id}" }
 }
+
+fn Diagram.name_in_cycle(self, event: Event) -> Text {
+  if @is_new(event) { "new@{event.service}" } else { event.tag() }
+}
+
+// The event is one that this edit would add. A refusal can't name it by its ID, since the events of
+// a refused arrow never get theirs.
+fn Diagram.is_new(self, event: Event) -> Bool { Int(event.id) >= @next_id }
