@@ -1,4 +1,5 @@
 // Runs commands on a State, with no server.
+import ./changes
 import ./protocol
 import ./queries
 import ./state { State }
@@ -8,7 +9,7 @@ import ./views
 pub fn run(edit state: State, line: Str) -> Text {
   reply = {
     match protocol.parse(line) {
-      :change(change) => state.apply(change, line)
+      :change(change) => changes.answer(edit state, change, line)
       :ask(query) => queries.answer(state.diagram, query)
       :show(view) => "{view.name} {state.version}\n{views.render(state.diagram, view)}"
       :watch(_) | :quit => "ok"

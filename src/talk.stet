@@ -4,6 +4,7 @@ import net
 import tasks
 import server/listener
 import server/rules
+import ./changes
 import ./diagram { Edit }
 import ./mirror
 import ./names { Name }
@@ -99,7 +100,7 @@ fn Session.respond(edit self, edit connection: listener.Connection, line: [u8]) 
 fn save(change: Edit, description: Str) -> Text fails Refusal {
   database.change(
     rules.no_caller(),
-    (state, _) => state.apply(change, description),
+    (state, _) => changes.answer(edit state, change, description),
   ) catch error.Error(failure) {
     Log.line("can't save an edit: {failure}")
     if failure.had_no_effect() {
