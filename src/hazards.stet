@@ -119,13 +119,6 @@ pub fn cause(diagram: Diagram, upper: Size, lower: Size) -> Size? {
 
 // ## What engineers rely on
 
-// **One warning.** A hazard's events are ordered as they're drawn, so they're never a race too.
-pub proof fn is_never_a_race(diagram: Diagram, hazard: Pair) {
-  require find(diagram).has(hazard)
-  claim comes_before(diagram.events, hazard.upper, hazard.lower)
-  claim not races.find(diagram.events).has(hazard)
-}
-
 // **No gaps.** If one event writes what another uses, exactly one of these is true: they're flagged
 // as a race, they're flagged as a hazard, or one waits for the other.
 pub proof fn is_flagged_or_waits(diagram: Diagram, writer: Size, user: Size, name: Name) {
@@ -146,8 +139,9 @@ spec fn is_exactly_one(a: Bool, b: Bool, c: Bool) -> Bool {
   if a { not b and not c } else { b != c }
 }
 
-// **No false comfort.** If two services send to a third, whose receives write the same data, and
-// nothing makes the second wait, that's flagged whichever channels are in order.
+// **Two senders.** If two services send to one, whose receives write the same data, that's a hazard
+// whichever channels are in order. This is for when the lower message isn't sent after the upper
+// one's receive, and no receive is held from just below that one down to the lower.
 pub proof fn two_writers_are_flagged(
   diagram: Diagram,
   first: Message,
@@ -227,8 +221,9 @@ proof fn is_its_own_cause(diagram: Diagram, a: Size, b: Size) {
   prove events[b].kind is :receive  // A step or a send would wait for the event just above it.
 }
 
-// Nothing that's triggered on the second message's channel, down to its receive, waits for the
-// first.
+// `first` and `second` are the two senders' messages in two_writers_are_flagged. `trigger` is
+// `second`, or an earlier message on its channel, and its receive is the trigger of the event on
+// `row`. If that event is no lower than `second.receive`, it doesn't wait for `first.receive`.
 proof fn never_waits(
   diagram: Diagram,
   first: Message,

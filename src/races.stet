@@ -53,9 +53,10 @@ pub fn find(events: [Event]) -> List<Pair> {
   races
 }
 
-// **No false comfort.** If one event writes what another uses, engineers get either a race or
-// the chain that orders them as they're drawn, and never both.
-pub proof fn is_flagged_or_explained(events: [Event], writer: Size, user: Size, name: Name) {
+// **A race or a chain.** If one event writes what another uses, engineers get either a race or the
+// chain that orders them as they're drawn, and never both. A chain doesn't make the pair safe,
+// since it may still be a hazard. For that, see is_flagged_or_waits in hazards.stet.
+pub proof fn has_a_race_or_a_chain(events: [Event], writer: Size, user: Size, name: Name) {
   require arrows_point_down(events), writer < events.size, user < events.size, writer != user
   require events[writer].writes.has(name)
   require events[user].reads.has(name) or events[user].writes.has(name)

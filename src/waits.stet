@@ -6,7 +6,7 @@ import ./channels { between, has_overtake, is_message, Message }
 import ./diagram { Diagram }
 import ./event { Event, is_arrow }
 
-// ## The rule, as NOTES.md puts it
+// ## The rule, as README.md puts it
 // Of the code below, it shares only is_arrow, which has its own claim.
 
 pub spec fn waits_for(diagram: Diagram, b: Int, a: Int) -> Bool {
