@@ -1,15 +1,26 @@
 # Shared sequence diagram
-A TCP server where engineers draw messages between services together, and see which events could race, or could swap if a message arrived early. It works out which events must come before which, assigns rows, and sends everyone the new diagram after each edit.
+This is a TCP server on which several engineers draw one sequence diagram together, to find ordering bugs in a design before they build it. Each service is a vertical line, and each message is an arrow. The engineers say where data is read and written, and the server warns them of any two uses that could race, or could swap if a message arrived early. Everyone who is watching gets the new diagram as it changes.
+
+## Running it
+Build the server and start it. It saves the diagram in the `--data` folder, which it creates.
 
 ```sh
 stet build
 tmp/main --listen 127.0.0.1:7070 --data data
 ```
 
-The diagram is saved in the `--data` folder. There are no accounts, so anyone who can reach the port may edit. Under a memory limit, allow 24 MB for each connection, or later ones are told that the server is full. A diagram at the quotas needs a limit of about 170 MB or more, or a connection that asks for a view may be reset. Data folders from before `hold` and `fifo` still open, but an older server won't open one that uses them.
+Then connect from another terminal, with `nc` or anything else that sends lines over TCP.
 
-## A session
-Connect with anything that sends lines over TCP, such as `nc`. Here `>` marks what Ann types. She joins with `off` to keep this short. With just `join ann`, she'd be sent the picture whenever anyone edits.
+```sh
+nc 127.0.0.1 7070
+```
+
+There are no accounts, so anyone who can reach the port may edit.
+
+## A first diagram
+In these examples, `>` marks what Ann types. She joins with `off` to keep them short. With just `join ann`, she'd be sent the picture whenever anyone edits. **Each example starts on an empty diagram.** To get one, stop the server with Ctrl-C, and start it again with a new `--data` folder.
+
+Here orders calls stock and pay at once, so they race on the total. Ann mends that by having orders wait for stock's reply.
 
 ```
 > join ann off
@@ -47,12 +58,22 @@ error cycle an event would come before itself: 6@orders -> 1@orders -> 2@stock -
 ok
 ```
 
-An *event* is a step, or either end of an arrow, and the number beside it is its ID. One event *comes before* another if a *chain* leads there, going down services' lines and along arrows. Just being on a higher row doesn't count.
+An *event* is a step, or either end of an arrow, and the number beside it is its ID. An ID is never used again, so an edit that names an event that someone has just removed is refused.
+
+One event *comes before* another if a *chain* leads there, going down services' lines and along arrows. Just being on a higher row doesn't count. Two events *race* if neither comes before the other, they touch the same data, and at least one writes it.
 
 ## Hazards
-If one event comes before another, they don't race. But they could still swap, if one message arrived earlier than it's drawn, or another later. That's a *hazard*. Here, on a new diagram with the services stock, pay and db, nothing makes pay's message wait for stock's:
+If one event comes before another, they don't race. But they could still swap, if one message arrived earlier than it's drawn, or another later. That's a *hazard*. Here nothing makes pay's message wait for stock's:
 
 ```
+> join ann off
+ok
+> service stock
+ok
+> service pay
+ok
+> service db
+ok
 > arrow stock db reserved
 ok 1 2
 > arrow pay db paid
@@ -100,11 +121,52 @@ The rule has these limits:
 - It errs toward warning. An unheld reply doesn't wait for the caller's steps after its request, even if your service would always finish them first. If it would, hold the reply.
 - It knows only what's drawn, so it doesn't allow for a message that's lost or delivered twice.
 - A step or a send is taken to follow whatever is just above it. So a timer that's drawn as a step can't be seen to fire early.
+- `hold` with `fifo` can describe a design that gets stuck, and nothing warns of it.
 
-### Timers
-Draw a timer as a service's message to itself. **Its send goes where the timer is set, and its receive where it fires.** Here, on a new diagram with the services a and db, db sets a timer and then waits for a's message. `arrow db db` puts both ends at the bottom, as if the timer were set after 2, so the hazard shows only once the send is moved up:
+Here is such a design. If b's message reaches c before a's, c's two sends swap. Then 8's message is at the front of its channel while it's held for 4, whose message is behind it.
 
 ```
+> join ann off
+ok
+> service a
+ok
+> service b
+ok
+> service c
+ok
+> service db
+ok
+> arrow a c
+ok 1 2
+> arrow c db
+ok 3 4
+> arrow b c
+ok 5 6
+> arrow c db
+ok 7 8
+> write 4 x
+ok
+> write 8 x
+ok
+> fifo c db on
+ok
+> hold 8 on
+ok
+> races
+races 12
+end
+```
+
+### Timers
+Draw a timer as a service's message to itself. **Its send goes where the timer is set, and its receive where it fires.** Here db sets a timer and then waits for a's message. `arrow db db` puts both ends at the bottom, as if the timer were set after 2, so the hazard shows only once the send is moved up:
+
+```
+> join ann off
+ok
+> service a
+ok
+> service db
+ok
 > arrow a db
 ok 1 2
 > arrow db db timer
@@ -137,10 +199,25 @@ A pair is *unflagged* if it was a race or a hazard just before the merge, and is
 To rename a service, send `service NEW before OLD`, and then `merge OLD NEW`. That needs room for one more service. Here pay becomes payments:
 
 ```
+> join ann off
+ok
+> service orders
+ok
+> service pay
+ok
+> arrow orders pay charge
+ok 1 2
 > service payments before pay
 ok
 > merge pay payments
 ok
+> picture
+picture 5
+   orders    payments
+1  ●──╮      │         charge
+2  │  ╰─────>●         (from 1)
+no races
+end
 ```
 
 ## The protocol
@@ -165,7 +242,9 @@ The first line is `join NAME [picture|layout|races|off]`. After that, each line 
 | `watch VIEW`, `watch off` | Chooses what you're sent after each edit |
 | `help`, `quit` | Lists the commands, or closes the connection |
 
-Replies come in the order of their commands, and updates come only between them. Replies to lines that arrive together are sent together. **A script should read its replies before it hangs up,** or its last edits may be lost.
+Replies come in the order of their commands, and updates come only between them. Replies to lines that arrive together are sent together, so a crash during a paste can leave many edits saved but unconfirmed.
+
+**A script should read all its replies before it hangs up.** Any edit whose reply wasn't read may be lost: a script that sent 2,000 edits and hung up kept 818.
 
 | The server sends | Meaning |
 |-|-|
@@ -180,66 +259,67 @@ Replies come in the order of their commands, and updates come only between them.
 
 A diagram holds up to 32 services, 1,000 events, and 500 reads and writes. A name is 1 to 32 of `a-z 0-9 - _ .`, a label is at most 120 bytes, and a line is at most 1,024.
 
-## What's proved, and what's tested
+## Looking after a server
+If the server runs under a memory limit, allow 24 MB for each connection, or later ones are told that the server is full. A diagram at the quotas needs a limit of about 170 MB or more, or a connection that asks for a view may be reset.
+
+Data folders from before `hold` and `fifo` still open, but an older server won't open one that uses them.
+
+## What's proved, and what's only tested
 ### Proved
-These hold for every diagram that any edits can make.
+You can rely on these for every diagram that any edits can make. They're about the answers that the server works out. Writing those out and sending them to you is only tested.
 
-Order and races:
-- No event comes before itself.
-- Every arrow has both its ends, and arrives on a lower row than it leaves.
-- A race is found exactly when two unordered events touch the same data and at least one writes. Each pair is found once, with just the data that it races on, and no name twice.
-- A chain is found exactly when one event comes before the other, and each of its links is in the diagram. So if one event writes what another uses, there's either a race or a chain, and never both.
-- `why` answers for any two different events in the diagram. Its reply begins `ok ordered` if either comes before the other, `ok race` if they race, and `ok unordered` otherwise.
-- In the picture, each arrow is given a lane to run down, from its send's row to its receive's. No two arrows have the same lane on the same row.
+1. **The diagram makes sense.** No event comes before itself. Every arrow has both its ends, and arrives on a lower row than it leaves. No message overtakes another on a channel that's in order.
+2. **Races and hazards are found exactly as they're defined above.** If two events touch the same data and at least one writes it, exactly one of these is true: they're found as a race, they're found as a hazard, or one waits for the other.
+3. **`why` finds a chain exactly when there is one,** and each of its links is in the diagram. For a hazard, and for no other pair, it finds the early receive that the rule names.
+4. **An edit does just what was asked, or is refused and changes nothing.** Other events may change rows, but they keep their order on each line.
+5. **A merge loses no event and makes no new race,** and its reply counts exactly the pairs that lost their warning.
 
-Hazards and their cures:
-- A hazard is found exactly when the rule above says so. Each pair is found once, in order of rows, and no pair is both a hazard and a race.
-- If two events touch the same data and at least one writes it, exactly one of these is true: they're found as a race, they're found as a hazard, or one waits for the other.
-- `why` finds an early receive for every hazard and for no other pair, and it's the one that the rule names.
-- `fifo` alone never cures a hazard between two receives that have different senders and write the same data. This is proved where the lower receive isn't held, and nor is any on the rows between them.
-- No message overtakes another on a channel that's in order.
-- `hold` and `fifo` change no event's row, and neither add nor remove a chain or a race.
-
-Edits:
-- An edit is accepted exactly when it's valid: all that it names is there, it keeps within the quotas, and it makes no cycle and no overtake. Also, a new service needs a new name, a dropped one has to be empty, a merge needs two different services, an event can't move next to itself, only a receive can be held, and `clear` needs something to clear.
-- Cycles and overtakes are checked last. An edit that gets that far is refused as a cycle exactly when it would have an event come before itself, and the chain that's found is such a cycle. Otherwise, it's refused as an overtake exactly when it would leave two messages crossing on a channel that's in order.
-- An accepted edit does what was asked, and a new or moved event is at the place that was named. Other events may change rows, but keep their order on each line. Nothing else about them changes, except their service in a merge.
-- Only `fifo`, `drop` and `merge` change which channels are in order, and only for the channel or the services that they name.
-- A refused edit leaves the diagram and its version as they were. An accepted one adds 1 to the version.
-- No two events share an ID, and a removed event's ID is never used again.
-
-Merges:
-- A merge moves just SERVICE's events to INTO's line, and removes SERVICE. The other services keep their order.
-- It adds and loses no event, and changes no event's ID, row, label, reads, writes or hold.
-- If one event came before another, it still does after a merge, and any pair that races after a merge raced before it. Hazards may come or go.
-- A merge finds exactly its unflagged pairs, each once and in order of rows. Its reply is `ok` if there are none, and otherwise begins `ok unflagged` and their number.
-- A channel is in order after a merge exactly when one that became it was. So a message whose channel was in order is still on such a channel.
+These details are proved too:
+- **Which edits are accepted.** All that an edit names has to be there, and it has to keep within the quotas. A new service needs a new name, a dropped one has to be empty, a merge needs two different services, an event can't move next to itself, only a receive can be held, and `clear` needs something to clear. An edit that passes all that is refused as a cycle if it would make one, or else as an overtake if it would make one. Otherwise it's accepted.
+- **What edits keep.** An accepted edit adds 1 to the version, and no ID is ever used twice. `hold` and `fifo` change no row, chain or race. A merge changes nothing about an event but its service, and a channel is in order after it exactly when one that became it was.
+- **Answers.** Each race, hazard or unflagged pair is found once, in order of rows. `why` answers for any two different events, and begins with the right one of `ok ordered`, `ok race` and `ok unordered`. In the picture, each arrow is given a lane to run down, which no other has on the same row.
 
 ### Only tested
-The proofs start at a command that has been parsed. Apart from the first words of the replies to `why` and `merge`, they stop before an answer is turned into text, and they don't cover connections or the disk. So a valid edit can still get `error unsaved` or `error unsure`.
-- Reading commands, passing them to the proved code, choosing any error other than `cycle` or `overtake`, and writing out IDs, chains, races, hazards, the end of `why`'s reply, the pairs that a merge lists, the sends in `error overtake`, and views. 12,000 random edits of every kind are compared with a slow model, including ones that name what has been removed. So are the hazards in 160 diagrams that are crowded with cures, and every merge of two lines in 80 more.
-- That the rules miss no real swap. 300 random diagrams are each played out 40 times, with messages that take any time to arrive, and every pair that swaps has to have been flagged.
-- Drawing the picture. A test follows each arrow's strokes from its send to its receive, in all of the model's pictures, for any three arrows among three services, and in tangles of sixty.
-- Which rows events on different lines get, beyond arrows pointing down. The random edits check that only a receive, and what has to follow it, is lowered past other events.
+The proofs start at a command that has been parsed. Apart from the first words of the replies to `why` and `merge`, they stop before an answer is turned into text. They don't cover connections or the disk, so a valid edit can still get `error unsaved` or `error unsure`. Tests check the following:
+- Commands are read and passed to the proved code correctly, a refusal has the right error, and replies and views are written out correctly. For this, 12,000 random edits of every kind are compared with a slow model. So are the hazards in 160 diagrams that are crowded with cures, and every merge of two lines in 80 more.
+- The rules miss no real swap. Each of 300 random diagrams is played out 40 times, with messages that take any time to arrive, and every pair that swaps has to have been flagged.
+- Each arrow's strokes lead from its send to its receive. They're followed in all of the model's pictures, for any three arrows among three services, and in tangles of sixty.
+- When rows are assigned, only a receive, and what has to follow it, is lowered past other events.
 - Watchers end up with the same diagram, and never go back to an older one, even when five edit at once. Nobody sees an edit before it's saved.
 - An edit that got `ok` survives a crash or a power failure, and so does the count of IDs. A merge is saved whole or not at all.
 - A connection is closed for a stall or a late join, and not for slow typing.
 - The largest diagram works over real sockets, with 20 watchers. So does one with over 120,000 hazards and every channel in order, whose views stay prompt, and whose services can all be merged into one. So does a relay of 250 messages, where one merge unflags over 60,000 pairs.
 - A data folder from before `hold` and `fifo` opens unchanged, whether its server was stopped or killed.
+- Each of Ann's sessions on this page gets the replies that are shown.
 
 ### Checked at run time
 - The proofs are about calls that finish. `why` and the searches for races and hazards are proved not to panic. Elsewhere, an index or a sum that isn't proved to be in range, such as the next ID, is checked as it runs.
 - A diagram that's read from disk is checked: its arrows are whole and point down, its events' services exist, its IDs are below the next one, and it has no ID or service twice, nor a name twice in one event's reads or writes. It isn't checked again for overtakes.
 
-## The files in src/
-| File | What it's for |
+## The files
+| In src/ | What it's for |
 |-|-|
 | names, event, diagram | The diagram and its edits |
 | chains | What "comes before" means, for the claims |
 | edits, edit_lemmas | What each edit should do and when it's valid, for the claims |
-| order, rows, races | Finding chains, assigning rows and finding races |
-| channels, waits, hazards | Finding overtakes, what each event waits for, and hazards |
+| order, rows, channels | Finding chains, assigning rows and finding overtakes |
+| pairs | What races and hazards have in common |
+| races, waits, hazards | Finding races, what each event waits for, and hazards |
 | warnings | Finding the races and hazards that a merge removes |
-| protocol, refusal, queries | Commands and replies |
+| protocol, refusal | Reading commands, and wording errors |
+| changes, queries | Answering edits, and answering `why` and `help` |
 | views, picture, mirror | Showing the diagram, once for all clients |
 | state, talk, main | What's saved, one connection, and starting up |
+
+Most tests are in a .tests file named after their module, and those of each edit and its reply are in diagram.tests. These files have wider jobs:
+
+| Tests | What they're for |
+|-|-|
+| helpers.tests | Running commands with no server |
+| model.tests | The slow model, which calls none of the real code |
+| random_edits.tests | Picking random edits |
+| comparing.tests, tracing.tests | Checking views and replies against the model, and following a picture's arrows |
+| state.tests | The tests that put those together |
+| playing.tests | Playing diagrams out, without the rules for races and hazards |
+| main.tests | Running the real server on a simulated network, disk and clock |
+| The scripts in test/ | Running the built server on the largest diagrams and on old data folders |

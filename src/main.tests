@@ -27,6 +27,21 @@ fn send_at_once(lines: [(Str, Str)]) -> List<Text> {
   simulate(only: [], () => tasks.map(lines, ((connection, line)) => send(connection, line)))
 }
 
+const readme: [u8] = embed "../README.md"
+
+test "README.md's sessions run as they're shown" {
+  page = readme.utf8_lossy()
+  sessions = page.split_text("```").filter(block => block.starts_with("\n> "))
+  expect sessions.size == 5
+  session = sessions[each(0..5)]
+  with_server(() => {
+    for exchange in session.trim_prefix("\n> ").trim_end().split_text("\n> ") {
+      (line, reply) = exchange.cut('\n')
+      expect reply is some(shown) and send("ann", line) == "{shown}\n"
+    }
+  })
+}
+
 test "engineers share one diagram" {
   with_server(() => {
     for name in ["ann", "bob"] { join(name) }
