@@ -1,7 +1,7 @@
 // Finds the pairs of events that could race.
 import ./chains { arrows_point_down, comes_before }
-import ./event { Event, marks_differ }
-import ./names { Name, names_differ }
+import ./event { Event }
+import ./names { Name }
 import ./order
 import ./pairs { conflict_on, is_listed_before, is_top_down, Pair }
 
